@@ -1,0 +1,18 @@
+# Notes
+
+## Open questions
+- **Should a link that isn't strictly RFC 3986 be refused?** Pages are full of them, and the spec
+  doesn't say. A link with only one reading, such as `my file.html`, is repaired. One that programs
+  read in different ways, such as `100%` or `a\b`, is refused.
+- **Is `%2E%2E` a dot segment?** RFC 3986 (2.3) and browsers say so, and so does this library. A
+  server that tells it from `..` would see a different path.
+- **Is `127.1` or `0x7f.0.0.1` a numeric address?** RFC 3986 (7.4) says that it's a name, so it
+  isn't merged with `127.0.0.1`, though most resolvers would reach the same machine.
+
+## Rules that must always hold
+1. Normalizing twice gives the same text as normalizing once.
+2. An escape is decoded only when that can't change the meaning, so an escaped slash stays escaped.
+3. A relative link that the library writes always resolves to the normalized target.
+4. A link leads where RFC 3986 says, and one that names no scheme or host stays on the page's site.
+5. Spellings that RFC 3986 calls equivalent get the same normal form.
+6. No link, however broken or long, crashes or hangs the checker.
