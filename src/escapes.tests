@@ -1,0 +1,46 @@
+fn tidied(input: [u8], component: Component) -> Text { tidy(input, component).utf8_lossy() }
+
+test tidied {
+  "", :path                     => ""
+  "%7euser/%41%2d%5F", :path    => "~user/A-_"
+  "a%2fb%3f%23", :path          => "a%2Fb%3F%23"
+  "%2541", :path                => "%2541"
+  "%25%34%31", :path            => "%2541"
+  "%00%ff", :path               => "%00%FF"
+  "my café", :path              => "my%20caf%C3%A9"
+  "a=1%262&b=+%2b/?", :query    => "a=1%262&b=+%2B/?"
+  `a[]=\|`, :query              => "a%5B%5D=%5C%7C"
+  "a#b", :fragment              => "a%23b"
+  "Ann:p%40%3a", :userinfo      => "Ann:p%40%3A"
+  "WWW.%45xample.%c3%a9", :host => "www.example.%C3%A9"
+  "é.FR", :host                 => "%C3%A9.fr"
+}
+
+test "a broken escape is refused" {
+  expect tidy(
+    each("%", "100%", "%4", "%4g", "%g4", "%%34%31"),
+    each(Component.all),
+  ) fails :bad_escape
+}
+
+test "a control character is refused" {
+  expect tidy(['a', each(0, '\t', '\n', 0x1f, 0x7f)], each(Component.all)) fails :bad_character
+}
+
+test "a character that programs read in different ways is refused" {
+  expect tidy(`a\b`, each(:userinfo, :host, :path)) fails :bad_character
+  expect tidy("a@b", each(:userinfo, :host)) fails :bad_character
+  expect tidy(each("a b", "a:b", "a]", "a<b"), :host) fails :bad_character
+}
+
+test "only the escapes of letters, digits and -._~ are decoded" {
+  for component in Component.all {
+    for byte in 0..256 {
+      escape = "%{byte.hex(2)}"
+      is_decoded = u8(byte).is_letter() or u8(byte).is_digit() or "-._~".has(u8(byte))
+      plain = if component is :host { u8(byte).lower_ascii() } else { u8(byte) }
+      expect tidied(escape, component)
+        == if is_decoded { "{Char(plain)}" } else { escape.upper_ascii() }
+    }
+  }
+}
