@@ -1,0 +1,42 @@
+// Removes a path's dot segments, and joins paths (RFC 3986, section 5.2).
+
+// Returns the path without its `.` and `..` segments (section 5.2.4).
+pub fn remove_dot_segments(path: [u8]) -> List<u8> {
+  var out = List<u8>(), at = 0
+  out.reserve(path.size)
+  while at < path.size {
+    // Each segment is taken with the slash before it. Only the first may have none.
+    has_slash = path[at] == '/'
+    start = if has_slash { at + 1 } else { at }
+    end = start + path[start..].find_or_end('/')
+    dots = count_dots(path[start..end])
+    if dots == 0 {
+      out.extend(path[at..end])
+      at = end
+    } else if has_slash {
+      if dots == 2 { out.truncate(out.find_last('/') else 0) }
+      if end == path.size { out.push('/') }
+      at = end
+    } else {
+      at = min(end + 1, path.size)
+    }
+  }
+
+  out
+}
+
+// Returns 1 for `.`, 2 for `..`, and 0 for any other segment.
+fn count_dots(segment: [u8]) -> Int {
+  if segment == "." { 1 } else if segment == ".." { 2 } else { 0 }
+}
+
+// Returns the path up to and including its last slash.
+pub fn folder(path: [u8]) -> [u8] {
+  if path.find_last('/') is some(slash) { path[..slash + 1] } else { path[..0] }
+}
+
+// Returns the path that `link` names from the page at `base` (sections 5.2.2 and 5.2.3).
+pub fn resolve(base: [u8], link: [u8]) -> List<u8> {
+  if link.starts_with("/") { return remove_dot_segments(link) }
+  remove_dot_segments(concat([folder(base), link]))
+}
