@@ -1,1 +1,87 @@
 // Parses, resolves and normalizes URLs as RFC 3986 defines them, for a caller in C.
+//
+// Text goes in and out as bytes, since a link from a page needn't be valid UTF-8. What comes out
+// is always printable ASCII.
+
+import ./src/authority { Authority }
+import ./src/paths
+import ./src/problem { Problem }
+import ./src/reference { Reference }
+
+// An absolute URL in normal form.
+pub type Url {
+  scheme: List<u8>,
+  authority: Authority?,
+  path: List<u8>,
+  query: List<u8>?,
+  fragment: List<u8>?,
+}
+
+// Reads an absolute URL, such as the address of a page.
+export fn parse(address: [u8]) -> Url fails Problem {
+  Reference { scheme, authority, path, query, fragment } = take reference.parse(address)
+  Url(scheme else fail :no_scheme, authority, paths.remove_dot_segments(path), query, fragment)
+}
+
+// Returns the normal form of an absolute URL.
+export fn normalize(address: [u8]) -> List<u8> fails Problem { parse(address).text() }
+
+// Returns a sentence that says what's wrong. It's never freed.
+export fn describe(problem: Problem) -> Str { problem.message }
+
+// Leaves out a default port, and gives a host at least the path `/` (section 6.2.3).
+fn Url.new(
+  take scheme: List<u8>,
+  take authority: Authority?,
+  take path: List<u8>,
+  take query: List<u8>?,
+  take fragment: List<u8>?,
+) -> Url {
+  if edit authority is some(server) {
+    if server.port == default_port(scheme) { server.port = none }
+    if path.is_empty() { path.push('/') }
+  }
+
+  Url { scheme, authority, path, query, fragment }
+}
+
+fn default_port(scheme: [u8]) -> u16? {
+  if scheme == "http" or scheme == "ws" { return 80 }
+  if scheme == "https" or scheme == "wss" { return 443 }
+  if scheme == "ftp" { 21 } else { none }
+}
+
+// Returns the normal form.
+export fn Url.text(self) -> List<u8> {
+  var out = @page()
+  add_component(edit out, '#', @fragment)
+  out
+}
+
+// Returns the normal form without its fragment. Links to the same page give the same text.
+export fn Url.page(self) -> List<u8> {
+  var out = copy @scheme
+  out.push(':')
+  @add_hierarchy(edit out)
+  add_component(edit out, '?', @query)
+  out
+}
+
+// Appends the authority and the path.
+fn Url.add_hierarchy(self, edit out: List<u8>) {
+  if @authority is some(server) {
+    out.extend("//")
+    server.write(edit out)
+  } else if @path.starts_with("//") {
+    out.extend("/.")  // Otherwise the path's first segment would be read back as a host.
+  }
+
+  out.extend(@path)
+}
+
+fn add_component(edit out: List<u8>, delimiter: u8, component: List<u8>?) {
+  if component is some(text) {
+    out.push(delimiter)
+    out.extend(text)
+  }
+}
