@@ -26,6 +26,18 @@ export fn parse(address: [u8]) -> Url fails Problem {
 // Returns the normal form of an absolute URL.
 export fn normalize(address: [u8]) -> List<u8> fails Problem { parse(address).text() }
 
+// Returns where a link on this page leads (section 5.2.2).
+export fn Url.resolve(self, link: [u8]) -> Url fails Problem {
+  Reference { scheme, authority, path, query, fragment } = take reference.parse(link)
+  if scheme is not none or authority is not none {
+    Url(scheme else @scheme, authority, paths.remove_dot_segments(path), query, fragment)
+  } else if path.is_empty() {
+    Url(@scheme, @authority, @path, query else @query, fragment)
+  } else {
+    Url(@scheme, @authority, paths.resolve(@path, path), query, fragment)
+  }
+}
+
 // Returns a sentence that says what's wrong. It's never freed.
 export fn describe(problem: Problem) -> Str { problem.message }
 

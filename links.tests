@@ -47,3 +47,75 @@ test "a fault in any component is reported" {
 test "a page leaves out only the fragment" {
   expect parse("http://h/a?b#c").page() == "http://h/a?b"
 }
+
+fn resolved(base: Str, link: Str) -> Text { parse(base).resolve(link).text().utf8_lossy() }
+
+fn resolved_in_rfc(link: Str) -> Text { resolved("http://a/b/c/d;p?q", link) }
+
+// Every example in section 5.4. Only `//g` differs, as its normal form ends in a slash.
+test resolved_in_rfc {
+  "g:h"           => "g:h"
+  "g"             => "http://a/b/c/g"
+  "./g"           => "http://a/b/c/g"
+  "g/"            => "http://a/b/c/g/"
+  "/g"            => "http://a/g"
+  "//g"           => "http://g/"
+  "?y"            => "http://a/b/c/d;p?y"
+  "g?y"           => "http://a/b/c/g?y"
+  "#s"            => "http://a/b/c/d;p?q#s"
+  "g#s"           => "http://a/b/c/g#s"
+  "g?y#s"         => "http://a/b/c/g?y#s"
+  ";x"            => "http://a/b/c/;x"
+  "g;x"           => "http://a/b/c/g;x"
+  "g;x?y#s"       => "http://a/b/c/g;x?y#s"
+  ""              => "http://a/b/c/d;p?q"
+  "."             => "http://a/b/c/"
+  "./"            => "http://a/b/c/"
+  ".."            => "http://a/b/"
+  "../"           => "http://a/b/"
+  "../g"          => "http://a/b/g"
+  "../.."         => "http://a/"
+  "../../"        => "http://a/"
+  "../../g"       => "http://a/g"
+  "../../../g"    => "http://a/g"
+  "../../../../g" => "http://a/g"
+  "/./g"          => "http://a/g"
+  "/../g"         => "http://a/g"
+  "g."            => "http://a/b/c/g."
+  ".g"            => "http://a/b/c/.g"
+  "g.."           => "http://a/b/c/g.."
+  "..g"           => "http://a/b/c/..g"
+  "./../g"        => "http://a/b/g"
+  "./g/."         => "http://a/b/c/g/"
+  "g/./h"         => "http://a/b/c/g/h"
+  "g/../h"        => "http://a/b/c/h"
+  "g;x=1/./y"     => "http://a/b/c/g;x=1/y"
+  "g;x=1/../y"    => "http://a/b/c/y"
+  "g?y/./x"       => "http://a/b/c/g?y/./x"
+  "g?y/../x"      => "http://a/b/c/g?y/../x"
+  "g#s/./x"       => "http://a/b/c/g#s/./x"
+  "g#s/../x"      => "http://a/b/c/g#s/../x"
+  "http:g"        => "http:g"
+}
+
+test resolved {
+  "http://h", "a"                => "http://h/a"
+  "http://h/a?q#f", ""           => "http://h/a?q"
+  "http://h/a?q", "?"            => "http://h/a?"
+  "http://ann@h:81/a", "b"       => "http://ann@h:81/b"
+  "http://ann@h:81/a", "//other" => "http://other/"
+  "https://h/", "//H:443"        => "https://h/"
+  "http://h/a/b/..", "c"         => "http://h/a/c"
+  "http://h/a/b", "%2e%2e/c"     => "http://h/c"
+  "http://h/a%2Fb", "c"          => "http://h/c"
+  "http://h/a/", "10:30.html"    => "http://h/a/10:30.html"
+  "http://h/a/", "..//other"     => "http://h//other"
+  "http://h/a/", "%2F%2Fother"   => "http://h/a/%2F%2Fother"
+  "a:/b", "..//other"            => "a:/.//other"
+  "a:/.//b/c", "d"               => "a:/.//b/d"
+  "mailto:ann@h", "?subject=hi"  => "mailto:ann@h?subject=hi"
+}
+
+test "a link that a browser would take to another site is refused" {
+  expect resolved("http://h/", each(`\\other`, `/\other`, "/\t/other")) fails :bad_character
+}
