@@ -38,6 +38,37 @@ export fn Url.resolve(self, link: [u8]) -> Url fails Problem {
   }
 }
 
+// Returns a short link that leads from this page to the target. If no relative link does, it's the
+// target's normal form.
+export fn Url.link_to(self, target: Url) -> List<u8> {
+  if @propose_link(target) is some(link) and @leads_to(link, target) { return link }
+  target.text()
+}
+
+fn Url.leads_to(self, link: [u8], target: Url) -> Bool {
+  reached = @resolve(link) catch _ { return false }
+  reached == target
+}
+
+// Leaves out as many of the target's leading components as this page would supply.
+fn Url.propose_link(self, target: Url) -> List<u8>? {
+  if @scheme != target.scheme { return none }
+
+  var link = List<u8>()
+  if @authority != target.authority {
+    if target.authority is none { return none }
+    target.add_hierarchy(edit link)
+  } else if @path != target.path or (@query is not none and target.query is none) {
+    // Browsers don't resolve a path against one such as `mailto:ann@example.com`.
+    if not (@path.starts_with("/") and target.path.starts_with("/")) { return none }
+    link = paths.relative(@path, target.path)
+  }
+
+  if not link.is_empty() or @query != target.query { add_component(edit link, '?', target.query) }
+  add_component(edit link, '#', target.fragment)
+  link
+}
+
 // Returns a sentence that says what's wrong. It's never freed.
 export fn describe(problem: Problem) -> Str { problem.message }
 
@@ -84,11 +115,10 @@ fn Url.add_hierarchy(self, edit out: List<u8>) {
   if @authority is some(server) {
     out.extend("//")
     server.write(edit out)
-  } else if @path.starts_with("//") {
-    out.extend("/.")  // Otherwise the path's first segment would be read back as a host.
+    out.extend(@path)
+  } else {
+    paths.add_without_authority(edit out, @path)
   }
-
-  out.extend(@path)
 }
 
 fn add_component(edit out: List<u8>, delimiter: u8, component: List<u8>?) {

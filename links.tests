@@ -119,3 +119,67 @@ test resolved {
 test "a link that a browser would take to another site is refused" {
   expect resolved("http://h/", each(`\\other`, `/\other`, "/\t/other")) fails :bad_character
 }
+
+fn link(base: Str, target: Str) -> Text { parse(base).link_to(parse(target)).utf8_lossy() }
+
+test link {
+  "http://h/docs/a", "HTTP://H:80/docs/./%62" => "b"
+  "http://h/docs/a", "http://h/docs/a/b"      => "a/b"
+  "http://h/docs/ab/c", "http://h/docs/ac/c"  => "../ac/c"
+  "http://h/docs/a/b", "http://h/docs/a"      => "../a"
+  "http://h/docs/a/b", "http://h/docs/"       => "../"
+  "http://h/docs/a", "http://h/docs/"         => "./"
+  "http://h/a/b/c/d", "http://h/e"            => "/e"
+  "http://h/docs/a", "http://h/docs/b:c"      => "./b:c"
+  "http://h/docs/a", "http://h/docs//b"       => ".//b"
+  "http://h/a/b/c", "http://h//d"             => "/.//d"
+  "http://h/a?q#f", "http://h/a?q"            => ""
+  "http://h/a?q", "http://h/a?q#f"            => "#f"
+  "http://h/a?q", "http://h/a?r"              => "?r"
+  "http://h/a?q", "http://h/a#f"              => "a#f"
+  "http://h/a?q", "http://h/b?q"              => "b?q"
+  "http://h/docs/?q", "http://h/docs/"        => "./"
+  "http://h/a", "http://h:81/a"               => "//h:81/a"
+  "http://ann@h/a", "http://h/a"              => "//h/a"
+  "http://h/a", "https://h/a"                 => "https://h/a"
+  "file://h/a", "file:/a"                     => "file:/a"
+  "mailto:ann@h", "mailto:bo@h"               => "mailto:bo@h"
+}
+
+// Every URL that can be put together from a few awkward pieces.
+fn small_world() -> List<Url> {
+  var paths: List<Text> = ["", "a", "a/b", "/.//a"]
+  segments: List<Text> = ["", "a", "a:b"]
+  for a in segments {
+    paths.push("/{a}")
+    for b in segments {
+      paths.push("/{a}/{b}")
+      for c in segments { paths.push("/a/{a}/{b}/{c}") }
+    }
+  }
+
+  var urls = List<Url>()
+  for path in paths {
+    for ending in ["", "?", "?q#f"] {
+      urls.push(parse("s:" + (if path.starts_with("//") { "/." } else { "" }) + path + ending))
+      if path.starts_with("/") { urls.push(parse("s://h{path}{ending}")) }
+    }
+  }
+
+  urls
+}
+
+test "a written link resolves to its target, and within a site it's always relative" {
+  urls = small_world()
+  for base in urls {
+    for target in urls {
+      written = base.link_to(target)
+      expect base.resolve(written).text() == target.text()
+      expect written.size <= target.text().size
+      if target.authority is not none { expect not written.starts_with("s:") }
+      if base.authority is not none and target.authority is not none {
+        expect not written.starts_with("//")
+      }
+    }
+  }
+}

@@ -40,3 +40,26 @@ pub fn resolve(base: [u8], link: [u8]) -> List<u8> {
   if link.starts_with("/") { return remove_dot_segments(link) }
   remove_dot_segments(concat([folder(base), link]))
 }
+
+// Returns a short path that leads from the page at `base` to `target`. Both begin with a slash, and
+// have no dot segments.
+pub fn relative(base: [u8], target: [u8]) -> List<u8> {
+  shared = folder(base.common_prefix(target)).size
+  levels = base[shared..].count(byte => byte == '/')
+  rest = target[shared..]
+
+  // A first segment that's empty or has a colon would be read as something other than a path.
+  first = rest.cut('/').0
+  needs_dot = levels == 0 and (first.is_empty() or first.has(':'))
+  climb = if needs_dot { "./" } else { "../".repeat(levels) }
+
+  var from_root = List<u8>()
+  add_without_authority(edit from_root, target)
+  if from_root.size < climb.size + rest.size { from_root } else { concat([climb, rest]) }
+}
+
+// Appends a path that has no authority before it.
+pub fn add_without_authority(edit out: List<u8>, path: [u8]) {
+  if path.starts_with("//") { out.extend("/.") }  // Or its first segment would be read as a host.
+  out.extend(path)
+}
