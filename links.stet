@@ -3,7 +3,7 @@
 // Text goes in and out as bytes, since a link from a page needn't be valid UTF-8. What comes out
 // is always printable ASCII.
 
-import ./src/authority { Authority }
+import ./src/authority { Authority, HostKind }
 import ./src/paths
 import ./src/problem { Problem }
 import ./src/reference { Reference }
@@ -16,6 +16,25 @@ pub type Url {
   query: List<u8>?,
   fragment: List<u8>?,
 }
+
+// The components of a Url, without their delimiters. They're in normal form, so they still have
+// their escapes, and they point into the Url.
+pub data Parts {
+  scheme: [u8],
+  userinfo: [u8]?,
+  host: Host?,
+  // The port to connect to. That's the scheme's default if the URL has a host but names no port.
+  port: u16?,
+  path: [u8],
+  query: [u8]?,
+  fragment: [u8]?,
+}
+
+// The text of an IPv6 or future address has its brackets.
+pub data Host { text: [u8], kind: HostKind }
+
+// One `name=value` of a query. With no `=`, it has no value.
+pub data Parameter { name: [u8], value: [u8]? }
 
 // Reads an absolute URL, such as the address of a page.
 export fn parse(address: [u8]) -> Url fails Problem {
@@ -108,6 +127,49 @@ export fn Url.page(self) -> List<u8> {
   @add_hierarchy(edit out)
   add_component(edit out, '?', @query)
   out
+}
+
+// Returns the components.
+export fn Url.parts(self) -> Parts {
+  var parts = Parts {
+    scheme: @scheme,
+    userinfo: none,
+    host: none,
+    port: none,
+    path: @path,
+    query: @query,
+    fragment: @fragment,
+  }
+
+  if @authority is some(server) {
+    parts.userinfo = server.userinfo
+    parts.host = Host { text: server.host, kind: server.host_kind() }
+    parts.port = server.port else default_port(@scheme)
+  }
+
+  parts
+}
+
+// Returns the path's segments, which point into the Url. A path that ends in a slash ends in an
+// empty one.
+export fn Url.segments(self) -> List<[u8]> {
+  if @path.is_empty() { return [] }
+  (@path.strip_prefix("/") else @path[..]).split('/').list()
+}
+
+// Returns what's between the query's `&` signs, in order and without the empty ones. They point
+// into the Url.
+export fn Url.parameters(self) -> List<Parameter> {
+  var parameters = List<Parameter>()
+  if @query is some(query) {
+    for pair in query.split('&') {
+      if pair.is_empty() { continue }
+      (name, value) = pair.cut('=')
+      parameters.push(Parameter { name, value })
+    }
+  }
+
+  parameters
 }
 
 // Appends the authority and the path.

@@ -183,3 +183,81 @@ test "a written link resolves to its target, and within a site it's always relat
     }
   }
 }
+
+test "the parts are in normal form" {
+  url = parse("HTTP://Ann@Example.COM:8080/a/../%7eb%2f?q=%3d#Top")
+  expect url.parts() == Parts {
+    scheme: "http",
+    userinfo: "Ann",
+    host: Host { text: "example.com", kind: :name },
+    port: 8080,
+    path: "/~b%2F",
+    query: "q=%3D",
+    fragment: "Top",
+  }
+}
+
+test "an empty part isn't an absent one" {
+  expect parse("a:").parts() == Parts {
+    scheme: "a",
+    userinfo: none,
+    host: none,
+    port: none,
+    path: "",
+    query: none,
+    fragment: none,
+  }
+
+  expect parse("a://@?#").parts() == Parts {
+    scheme: "a",
+    userinfo: "",
+    host: Host { text: "", kind: :name },
+    port: none,
+    path: "/",
+    query: "",
+    fragment: "",
+  }
+}
+
+fn port(address: Str) -> u16? { parse(address).parts().port }
+
+test port {
+  "http://h"      => 80
+  "https://h:443" => 443
+  "http://h:0"    => 0
+  "other://h"     => none
+  "http:a"        => none
+}
+
+fn host_kind(host: Str) -> HostKind? { parse("http://{host}/").parts().host?.kind }
+
+test host_kind {
+  "192.0.2.255"   => :ipv4([192, 0, 2, 255])
+  "%31.2.3.4"     => :ipv4([1, 2, 3, 4])
+  "[2001:db8::1]" => :ipv6([0x20, 0x01, 0x0d, 0xb8, 0, 0, 0, 0, 0, 0, 0, 0, 0, 0, 0, 1])
+  "[v1.a]"        => :future_address
+  "1.2.3.256"     => :name
+  "1.2.3.04"      => :name
+  "127.1"         => :name
+}
+
+fn segments(address: Str) -> List<Text> {
+  parse(address).segments().map(segment => segment.utf8_lossy())
+}
+
+test segments {
+  "http://h/a%2fb//c/" => ["a%2Fb", "", "c", ""]
+  "http://h"           => [""]
+  "a:b/c"              => ["b", "c"]
+  "a:"                 => []
+}
+
+test "a query is split only at delimiters that aren't escaped" {
+  expect parse("a:?x=1%262&&flag&x%3d==&=").parameters() == [
+    Parameter { name: "x", value: "1%262" },
+    Parameter { name: "flag", value: none },
+    Parameter { name: "x%3D", value: "=" },
+    Parameter { name: "", value: "" },
+  ]
+  expect parse(each("a:", "a:?")).parameters().is_empty()
+}

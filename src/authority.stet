@@ -7,6 +7,9 @@ import ./problem { Problem }
 // Each field is in normal form. An address in the host keeps its brackets.
 pub data Authority { userinfo: List<u8>?, host: List<u8>, port: u16? }
 
+// What a host stands for. An address has its bytes in network order.
+pub type HostKind = name | ipv4([u8; 4]) | ipv6([u8; 16]) | future_address
+
 pub fn parse(text: [u8]) -> Authority fails Problem {
   var userinfo: List<u8>? = none, rest = text
   if text.find('@') is some(at) {
@@ -68,5 +71,20 @@ pub fn Authority.write(self, edit out: List<u8>) {
   if @port is some(port) {
     out.push(':')
     out.extend_number(port, 10)
+  }
+}
+
+// Only four decimal numbers with no leading zeros make an IPv4 address, so `127.1` is a name.
+pub fn Authority.host_kind(self) -> HostKind {
+  is_bracketed = @host.starts_with("[") and @host.ends_with("]")
+  match addr.parse(if is_bracketed { @host[1..@host.size - 1] } else { @host[..] }) {
+    some(:v4(address)) => :ipv4(address.be_bytes())
+    some(:v6(high, low)) => {
+      var bytes = [u8(0); 16]
+      bytes.store_be64(0, high)
+      bytes.store_be64(8, low)
+      :ipv6(bytes)
+    }
+    none => if is_bracketed { :future_address } else { :name }
   }
 }
