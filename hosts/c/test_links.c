@@ -1,0 +1,96 @@
+// Calls each export from C, to check what crosses between the two languages.
+#undef NDEBUG
+#include <assert.h>
+#include <pthread.h>
+#include <string.h>
+#include "links.h"
+
+static links_Bytes bytes(const char *text) { return (links_Bytes){(const uint8_t *)text, strlen(text)}; }
+
+static bool equals(links_Bytes actual, const char *expected) {
+  return actual.size == strlen(expected) && (actual.size == 0 || memcmp(actual.data, expected, actual.size) == 0);
+}
+
+static void expect_and_free(links_U8List actual, const char *expected) {
+  assert(equals((links_Bytes){actual.data, actual.size}, expected));
+  links_drop_U8List(&actual);
+}
+
+static links_Url ok(links_UrlOrProblem result) {
+  assert(result.kind == links_UrlOrProblem_ok);
+  return result.ok;
+}
+
+static void test_normal_form(void) {
+  links_U8ListOrProblem normal = links_normalize(bytes("HTTP://H:80/a/../%7e%2f\xe9"));
+  assert(normal.kind == links_U8ListOrProblem_ok);
+  expect_and_free(normal.ok, "http://h/~%2F%E9");
+}
+
+static void expect_refused(links_Bytes address, links_Problem problem) {
+  links_UrlOrProblem result = links_parse(address);
+  assert(result.kind == links_UrlOrProblem_failed && result.failed == problem);
+  assert(links_describe(problem).size > 0);
+}
+
+static void test_problems(void) {
+  expect_refused((links_Bytes){NULL, 0}, links_Problem_no_scheme);
+  expect_refused(bytes("http://h/a?b#%"), links_Problem_bad_escape);
+  expect_refused((links_Bytes){(const uint8_t *)"a:b\0c", 5}, links_Problem_bad_character);
+  expect_refused(bytes("http://ann@[::g]"), links_Problem_bad_address);
+  expect_refused(bytes("http://ann@h:65536"), links_Problem_bad_port);
+}
+
+static void test_parts(void) {
+  char address[] = "https://ann@[0::1]/a/b%2fc?x=1&y#top";
+  links_Url url = ok(links_parse(bytes(address)));
+  memset(address, 0, sizeof address);  // A Url keeps nothing of the caller's.
+
+  links_Parts parts = links_Url_parts(&url);
+  assert(equals(parts.scheme, "https") && equals(parts.path, "/a/b%2Fc"));
+  assert(parts.userinfo.is_some && equals(parts.userinfo.value, "ann"));
+  assert(parts.host.is_some && equals(parts.host.value.text, "[::1]"));
+  assert(parts.host.value.kind.kind == links_HostKind_ipv6 && parts.host.value.kind.ipv6.data[15] == 1);
+  assert(parts.port.is_some && parts.port.value == 443);
+  assert(parts.query.is_some && equals(parts.query.value, "x=1&y"));
+  assert(parts.fragment.is_some && equals(parts.fragment.value, "top"));
+
+  links_BytesList segments = links_Url_segments(&url);
+  assert(segments.size == 2 && equals(segments.data[0], "a") && equals(segments.data[1], "b%2Fc"));
+  links_drop_BytesList(&segments);
+
+  links_ParameterList parameters = links_Url_parameters(&url);
+  assert(parameters.size == 2 && equals(parameters.data[0].name, "x"));
+  assert(parameters.data[0].value.is_some && equals(parameters.data[0].value.value, "1"));
+  assert(equals(parameters.data[1].name, "y") && !parameters.data[1].value.is_some);
+  links_drop_ParameterList(&parameters);
+
+  links_drop_Url(&url);
+}
+
+static void *follow_links(void *page) {
+  for (int round = 0; round < 2000; round++) {
+    links_Url target = ok(links_Url_resolve(page, bytes("/docs/./b/%63#top")));
+    expect_and_free(links_Url_text(&target), "http://h/docs/b/c#top");
+    expect_and_free(links_Url_page(&target), "http://h/docs/b/c");
+    expect_and_free(links_Url_link_to(page, &target), "../b/c#top");
+    links_drop_Url(&target);
+  }
+  return NULL;
+}
+
+static void test_threads_share_a_page(void) {
+  enum { THREADS = 4 };
+  links_Url page = ok(links_parse(bytes("http://h/docs/a/index.html")));
+  pthread_t threads[THREADS];
+  for (int i = 0; i < THREADS; i++) assert(pthread_create(&threads[i], NULL, follow_links, &page) == 0);
+  for (int i = 0; i < THREADS; i++) assert(pthread_join(threads[i], NULL) == 0);
+  links_drop_Url(&page);
+}
+
+int main(void) {
+  test_normal_form();
+  test_problems();
+  test_parts();
+  test_threads_share_a_page();
+}
