@@ -1,0 +1,141 @@
+// Tries the rules on generated links, and compares the library with Stet's own `url`, which shares
+// none of its parsing or resolving.
+
+import url as other
+import /links
+
+// Random text seldom has any structure, so links are put together from these.
+table Piece       | text: Str {
+  slash           | "/"
+  dot             | "."
+  up              | "../"
+  letter          | "a"
+  capital         | "B"
+  digit           | "2"
+  colon           | ":"
+  at              | "@"
+  question        | "?"
+  hash            | "#"
+  percent         | "%"
+  space           | " "
+  accent          | "é"
+  escaped_dot     | "%2e"
+  escaped_slash   | "%2f"
+  escaped_percent | "%25"
+  escaped_letter  | "%43"
+  host            | "//h"
+  ipv6            | "//[0::A]"
+  port            | ":080"
+}
+
+table Start | text: Str {
+  site      | "http://h/"
+  deep      | "http://h/a/b/c"
+  scheme    | "HTTP:"
+  root      | "s:/"
+}
+
+fn joined(pieces: [Piece]) -> Text { pieces.map(piece => piece.text).join("") }
+
+fn ascii(bytes: [u8]) -> Text { bytes.utf8_lossy() }
+
+// `url` wants a host after `http:`, which RFC 3986 doesn't, so it's given a scheme it doesn't know.
+fn with_unknown_scheme(address: [u8]) -> Text { "x" + ascii(address) }
+
+// It also refuses some names that section 3.2.2 allows, such as `2` or one with an escape, so a
+// name is checked against the grammar here, and then replaced.
+fn text_for_other(url: links.Url) -> Text {
+  text = with_unknown_scheme(url.text())
+  host = url.parts().host else return text
+  if host.kind is not :name { return text }
+  expect not has_broken_escape(ascii(host.text))
+  expect host.text.all(byte => byte.is_letter() or byte.is_digit() or "-._~!$&'()*+,;=%".has(byte))
+
+  server = text.find_bytes("//") else panic("a host follows two slashes")
+  start = server + 2 + (url.parts().userinfo.map(userinfo => userinfo.size + 1) else 0)
+  text[..start] + "name" + text[start + host.text.size..]
+}
+
+// `url` lets these through, though RFC 3986 doesn't.
+fn has_broken_escape(text: Str) -> Bool { text.bytes.percent_decode() is none }
+
+test "a normal form is a valid URL, and is its own normal form" (
+  start: Start,
+  pieces: List<Piece>,
+) {
+  url = links.parse(start.text + joined(pieces)) catch _ { return }
+  expect other.parse(text_for_other(url)) is not none
+  expect links.normalize(url.text()) == url.text()
+}
+
+test "what another parser accepts is accepted" (start: Start, pieces: List<Piece>) {
+  address = start.text + joined(pieces)
+  if other.parse(with_unknown_scheme(address)) is none { return }
+  if has_broken_escape(address) {
+    expect links.parse(address) fails :bad_escape
+  } else {
+    expect links.parse(address) succeeds
+  }
+}
+
+test "another parser finds the same parts in a normal form" (start: Start, pieces: List<Piece>) {
+  url = links.parse(start.text + joined(pieces)) catch _ { return }
+  text = text_for_other(url)
+  theirs = other.parse(text) else panic("not a valid URL")
+  ours = url.parts()
+  expect theirs.userinfo.map(part => ascii(part)) == ours.userinfo.map(part => ascii(part))
+  expect theirs.query.map(part => ascii(part)) == ours.query.map(part => ascii(part))
+  expect theirs.fragment.map(part => ascii(part)) == ours.fragment.map(part => ascii(part))
+  expect (theirs.raw_host is none) == (ours.host is none)
+  if ours.host is not none { expect theirs.path == ascii(ours.path) }
+}
+
+test "another resolver reaches the same URL" (base: List<Piece>, link: List<Piece>) {
+  page = links.parse("http://h/" + joined(base)) catch _ { return }
+  theirs = other.resolve(ascii(page.text()), joined(link)) else return
+  if has_broken_escape(joined(link)) {
+    expect page.resolve(joined(link)) fails :bad_escape
+  } else {
+    expect page.resolve(joined(link)).text() == links.normalize(theirs)
+  }
+}
+
+test "a written link resolves to its target" (
+  start: Start,
+  shared: List<Piece>,
+  a: List<Piece>,
+  b: List<Piece>,
+) {
+  base = links.parse(start.text + joined(shared + a)) catch _ { return }
+  target = links.parse(start.text + joined(shared + b)) catch _ { return }
+  written = base.link_to(target)
+  expect base.resolve(written).text() == target.text()
+  if other.resolve(ascii(base.text()), ascii(written)) is some(theirs) {
+    expect theirs == ascii(target.text())
+  }
+}
+
+test "any bytes are either refused or resolved to printable ASCII" (link: List<u8>) {
+  target = links.parse("http://h/a/b?q").resolve(link) catch _ { return }
+  expect target.text().all(byte => '!' <= byte <= '~')
+}
+
+type Respelling = as_it_is | escaped | after_dot | after_detour
+
+test "equivalent spellings have one normal form" (path: List<(Piece, Respelling)>) {
+  var plain = "http://h/", respelled = "hTTp://%48:080/"
+  for (piece, respelling) in path {
+    is_segment_start = plain.ends_with("/") and not plain.has('?') and not plain.has('#')
+    plain.add(piece.text)
+    respelled.add(match respelling {
+      :escaped if piece is :letter | :capital | :digit | :dot => "%{piece.text[0].hex(2)}"
+      :after_dot if is_segment_start => "./{piece.text}"
+      :after_detour if is_segment_start => "detour/../{piece.text}"
+      else => piece.text
+    })
+  }
+
+  // A % may join the next pieces in an escape, whose digits can't be respelled.
+  if path.any(((piece, _)) => piece is :percent) { return }
+  expect links.normalize(respelled + "z") == links.normalize(plain + "z")
+}
