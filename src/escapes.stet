@@ -34,15 +34,29 @@ table is_refused(component: Component, byte: u8) -> Bool {
 // Returns the component with unreserved characters decoded, other escapes in upper case, and bytes
 // that a URL can't hold escaped. A host's letters are also put in lower case.
 pub fn tidy(input: [u8], component: Component) -> List<u8> fails Problem {
+  claim if succeeds { is_tidy(result, component) }
+  claim if is_tidy(input, component) { succeeds and result == input }
+  claim if succeeds { meaning(result, component) == meaning(input, component) }
+
+  // An escaped slash stays escaped, and a slash stays a slash.
+  claim if succeeds and component is :path { result.count_of('/') == input.count_of('/') }
+
   var out = List<u8>(), at = 0
   out.reserve(input.size)
   while at < input.size {
+    invariant at <= input.size and is_tidy(out, component)
+    invariant if is_tidy(input, component) { out == input[..at] and not is_in_escape(input, at) }
+    invariant meaning(out, component) + meaning(input[at..], component) == meaning(input, component)
+    invariant if component is :path { out.count_of('/') == input[..at].count_of('/') }
+
+    spec before = out
     byte = input[at]
     if byte == '%' {
       add_data(edit out, escaped_byte(input, at) else fail :bad_escape, component)
       at += 3
     } else if is_delimiter(component, byte) {
       out.push(byte)
+      proof tidy_texts_join(before, [byte], component)
       at += 1
     } else {
       if not unreserved.has(byte) and is_refused(component, byte) { fail :bad_character }
@@ -56,6 +70,17 @@ pub fn tidy(input: [u8], component: Component) -> List<u8> fails Problem {
 
 // Appends a byte that stands for itself, and not for a delimiter.
 fn add_data(edit out: List<u8>, byte: u8, component: Component) {
+  claim out == old out + spelling(byte, component)
+  claim if is_tidy(old out, component) {
+    is_tidy(out, component)
+      and meaning(out, component) == meaning(old out, component) + [data_meaning(byte, component)]
+  } by {
+    spelling_is_tidy(byte, component)
+    if is_tidy(old out, component) {
+      tidy_texts_join(old out, spelling(byte, component), component)
+    }
+  }
+
   if unreserved.has(byte) {
     out.push(if component is :host { byte.lower_ascii() } else { byte })
   } else {
@@ -75,4 +100,86 @@ fn hex_digit(value: u8) -> u8 {
   require value < 16
 
   if value < 10 { '0' + value } else { 'A' + (value - 10) }
+}
+
+// What a component says, as one number for each character or escape. That's the byte that it stands
+// for, or 256 more for a delimiter, so `/` and `%2F` differ while `a` and `%61` don't.
+pub spec fn meaning(text: [u8], component: Component) -> [Int] {
+  if text.size == 0 { return [] }
+  if text[0] == '%' and text.size >= 3 {
+    [data_meaning(escape_value(text, 0), component)] + meaning(text[3..], component)
+  } else if is_delimiter(component, text[0]) {
+    [256 + text[0]] + meaning(text[1..], component)
+  } else {
+    [data_meaning(text[0], component)] + meaning(text[1..], component)
+  }
+}
+
+// Case means nothing in a host.
+spec fn data_meaning(byte: Int, component: Component) -> Int {
+  if component is :host and 'A' <= byte <= 'Z' { byte + 32 } else { byte }
+}
+
+spec fn escape_value(text: [u8], at: Int) -> Int {
+  require 0 <= at < text.size - 2
+
+  16 * digit_of(text[at + 1]) + digit_of(text[at + 2])
+}
+
+// Whether the component is in its normal spelling.
+pub spec fn is_tidy(text: [u8], component: Component) -> Bool {
+  every at in 0..text.size {
+    if text[at] == '%' {
+      at + 2 < text.size
+        and is_upper_hex(text[at + 1])
+        and is_upper_hex(text[at + 2])
+        and not is_unreserved(escape_value(text, at))
+    } else if component is :host and 'A' <= text[at] <= 'Z' {
+      is_in_escape(text, at)
+    } else {
+      is_unreserved(text[at]) or is_delimiter(component, text[at])
+    }
+  }
+}
+
+spec fn is_in_escape(text: [u8], at: Int) -> Bool {
+  require 0 <= at <= text.size
+
+  (at >= 1 and text[at - 1] == '%') or (at >= 2 and text[at - 2] == '%')
+}
+
+spec fn is_upper_hex(byte: u8) -> Bool { byte is '0'..='9' | 'A'..='F' }
+
+spec fn is_unreserved(byte: Int) -> Bool {
+  'a' <= byte <= 'z'
+    or 'A' <= byte <= 'Z'
+    or '0' <= byte <= '9'
+    or byte == '-'
+    or byte == '.'
+    or byte == '_'
+    or byte == '~'
+}
+
+spec fn spelling(byte: u8, component: Component) -> [u8] {
+  if not is_unreserved(byte) { return ['%', hex_digit(byte / 16), hex_digit(byte % 16)] }
+  [if component is :host { byte.lower_ascii() } else { byte }]
+}
+
+proof fn spelling_is_tidy(byte: u8, component: Component) {
+  claim is_tidy(spelling(byte, component), component)
+  claim meaning(spelling(byte, component), component) == [data_meaning(byte, component)]
+}
+
+pub proof fn tidy_texts_join(a: [u8], b: [u8], component: Component) {
+  require is_tidy(a, component), is_tidy(b, component)
+  decreases a.size
+
+  claim is_tidy(a + b, component)
+  claim meaning(a + b, component) == meaning(a, component) + meaning(b, component)
+
+  if a.size > 0 {
+    step = if a[0] == '%' { 3 } else { 1 }
+    prove (a + b)[step..] == a[step..] + b
+    tidy_texts_join(a[step..], b, component)
+  }
 }
