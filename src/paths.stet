@@ -1,10 +1,30 @@
 // Removes a path's dot segments, and joins paths (RFC 3986, section 5.2).
 
+import ./escapes { is_tidy }
+
 // Returns the path without its `.` and `..` segments (section 5.2.4).
 pub fn remove_dot_segments(path: [u8]) -> List<u8> {
+  claim result == after_rfc_steps(path, [])
+  claim has_no_dot_segments(result)
+  claim if has_no_dot_segments(path) { result == path }
+  claim if is_tidy(path, :path) { is_tidy(result, :path) }
+  claim if path.starts_with("/") { result.starts_with("/") }
+
   var out = List<u8>(), at = 0
   out.reserve(path.size)
   while at < path.size {
+    invariant at <= path.size
+    invariant at == path.size
+      or path[at] == '/'
+      or (out.size == 0 and (at == 0 or path[at - 1] == '/'))
+    invariant after_rfc_steps(path[at..], out) == after_rfc_steps(path, [])
+    invariant has_no_dot_segments(out)
+    invariant if has_no_dot_segments(path) { out == path[..at] }
+    invariant if is_tidy(path, :path) { is_tidy(out, :path) }
+    invariant if path.starts_with("/") {
+      out.starts_with("/") or (out.size == 0 and at < path.size and path[at] == '/')
+    }
+
     // Each segment is taken with the slash before it. Only the first may have none.
     has_slash = path[at] == '/'
     start = if has_slash { at + 1 } else { at }
@@ -37,6 +57,10 @@ pub fn folder(path: [u8]) -> [u8] {
 
 // Returns the path that `link` names from the page at `base` (sections 5.2.2 and 5.2.3).
 pub fn resolve(base: [u8], link: [u8]) -> List<u8> {
+  claim has_no_dot_segments(result)
+  claim if is_tidy(base, :path) and is_tidy(link, :path) { is_tidy(result, :path) }
+  claim if base.starts_with("/") { result.starts_with("/") }
+
   if link.starts_with("/") { return remove_dot_segments(link) }
   remove_dot_segments(concat([folder(base), link]))
 }
@@ -63,3 +87,41 @@ pub fn add_without_authority(edit out: List<u8>, path: [u8]) {
   if path.starts_with("//") { out.extend("/.") }  // Or its first segment would be read as a host.
   out.extend(path)
 }
+
+pub spec fn has_no_dot_segments(path: [u8]) -> Bool {
+  every at in 0..path.size {
+    if path[at] == '.' and (at == 0 or path[at - 1] == '/') {
+      not is_segment_end(path, at + 1)
+        and not (path[at + 1] == '.' and is_segment_end(path, at + 2))
+    }
+  }
+}
+
+spec fn is_segment_end(path: [u8], at: Int) -> Bool {
+  require 0 <= at
+
+  at >= path.size or path[at] == '/'
+}
+
+// Steps A to E of section 5.2.4, which move the path from an input buffer to an output buffer.
+pub spec fn after_rfc_steps(input: [u8], output: [u8]) -> [u8] {
+  decreases input.size
+
+  if input.size == 0 { return output }
+  if input.starts_with("../") { return after_rfc_steps(input[3..], output) }
+  if input.starts_with("./") or input.starts_with("/./") {
+    return after_rfc_steps(input[2..], output)
+  }
+
+  if input == "/." { return output + "/" }
+  if input.starts_with("/../") {
+    return after_rfc_steps(input[3..], without_last_segment(output))
+  }
+
+  if input == "/.." { return without_last_segment(output) + "/" }
+  if input == "." or input == ".." { return output }
+  end = 1 + input[1..].find_or_end('/')
+  after_rfc_steps(input[end..], output + input[..end])
+}
+
+spec fn without_last_segment(path: [u8]) -> [u8] { path[..path.find_last('/') else 0] }
