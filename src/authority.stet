@@ -11,6 +11,13 @@ pub data Authority { userinfo: List<u8>?, host: List<u8>, port: u16? }
 pub type HostKind = name | ipv4([u8; 4]) | ipv6([u8; 16]) | future_address
 
 pub fn parse(text: [u8]) -> Authority fails Problem {
+  claim if succeeds { result.is_normal() }
+  claim every written: Authority {
+    if written.is_normal() and text == written.spelled() { succeeds and result == written }
+  } by {
+    splits_back(written)
+  }
+
   var userinfo: List<u8>? = none, rest = text
   if text.find('@') is some(at) {
     userinfo = escapes.tidy(text[..at], :userinfo)
@@ -31,17 +38,20 @@ fn host_end(text: [u8]) -> Size {
 }
 
 fn parse_host(text: [u8]) -> List<u8> fails Problem {
+  claim if succeeds { is_normal_host(result) }
+  claim if is_normal_host(text) { succeeds and result == text }
+
   if not text.starts_with("[") { return escapes.tidy(text, :host) }
   if not text.ends_with("]") { fail :bad_address }
 
-  inside = text[1..text.size - 1]
-  if addr.parse(inside) is some(address) and address is :v6(_, _) {
-    return concat(["[", address.text(), "]"])
-  }
-
   lowered = text.lower_ascii()
-  if not is_future_address(lowered[1..lowered.size - 1]) { fail :bad_address }
-  lowered
+  if is_future_address(lowered[1..lowered.size - 1]) { return lowered }
+
+  address = addr.parse(text[1..text.size - 1]) else fail :bad_address
+  if address is :v4(_) { fail :bad_address }
+  proof addr.text_round_trip(address)
+  proof ipv6_characters(address)
+  concat(["[", address.text(), "]"])
 }
 
 const lower_hex = ascii_set("0123456789abcdef")
@@ -49,6 +59,8 @@ const future_characters = ascii_set("abcdefghijklmnopqrstuvwxyz0123456789-._~!$&
 
 // Returns whether the text is what the RFC calls IPvFuture, such as `v7.a:b`, in lower case.
 fn is_future_address(text: [u8]) -> Bool {
+  claim result == spells_future_address(text)
+
   if not text.starts_with("v") { return false }
   dot = text.skip(1, lower_hex)
   1 < dot < text.size - 1 and text[dot] == '.' and text.skip(dot, future_characters) == text.size
@@ -56,12 +68,20 @@ fn is_future_address(text: [u8]) -> Bool {
 
 // Reads what follows the host. A colon with no digits after it names no port.
 fn parse_port(text: [u8]) -> u16? fails Problem {
+  claim every port: u16? {
+    if text == spelled_port(port) { succeeds and result == port }
+  } by {
+    if port is some(number) { decimal_back(number) }
+  }
+
   if text.is_empty() or text == ":" { return none }
   if text[0] != ':' { fail :bad_address }
   u16(text[1..].parse_digits_max(10, 65_535) else fail :bad_port)
 }
 
 pub fn Authority.write(self, edit out: List<u8>) {
+  claim out == old out + @spelled()
+
   if @userinfo is some(userinfo) {
     out.extend(userinfo)
     out.push('@')
@@ -87,4 +107,111 @@ pub fn Authority.host_kind(self) -> HostKind {
     }
     none => if is_bracketed { :future_address } else { :name }
   }
+}
+
+pub spec fn Authority.spelled(self) -> [u8] {
+  spelled_userinfo(@userinfo) + @host + spelled_port(@port)
+}
+
+spec fn spelled_userinfo(userinfo: List<u8>?) -> [u8] {
+  if userinfo is some(text) { text + "@" } else { [] }
+}
+
+spec fn spelled_port(port: u16?) -> [u8] {
+  if port is some(number) { ":" + signed_decimal(number) } else { [] }
+}
+
+pub spec fn Authority.is_normal(self) -> Bool {
+  is_normal_host(@host)
+    and if @userinfo is some(text) { escapes.is_tidy(text, :userinfo) } else { true }
+}
+
+spec fn is_normal_host(host: [u8]) -> Bool {
+  if not host.starts_with("[") { return escapes.is_tidy(host, :host) }
+  if not host.ends_with("]") { return false }
+  inside = host[1..host.size - 1]
+  spells_future_address(inside)
+    or (addr.parse_spec(inside) is some(address)
+      and address is :v6(_, _)
+      and inside == addr.text_of(address))
+}
+
+spec fn spells_future_address(text: [u8]) -> Bool {
+  if not text.starts_with("v") { return false }
+  dot = text.skip(1, lower_hex)
+  1 < dot < text.size - 1
+    and text[dot] == '.'
+    and every byte in text { future_characters.has(byte) }
+}
+
+spec fn has_only_address_characters(text: [u8]) -> Bool {
+  every byte in text { byte is '0'..='9' | 'a'..='f' | ':' | '.' }
+}
+
+proof fn ipv6_characters(address: addr.Addr) {
+  claim has_only_address_characters(addr.text_of(address))
+
+  if address is :v6(high, low) {
+    groups = addr.groups(high, low)
+    prove every to in 0..=8 { has_only_address_characters(ip_joined(groups, 0, to)) } by {
+      groups_characters(groups, 0, to)
+    }
+
+    prove every from in 0..=8 { has_only_address_characters(ip_joined(groups, from, 8)) } by {
+      groups_characters(groups, from, 8)
+    }
+  }
+}
+
+proof fn groups_characters(groups: [Int], from: Int, to: Int) {
+  require 0 <= from <= to <= groups.size
+  decreases to
+
+  claim has_only_address_characters(ip_joined(groups, from, to))
+
+  if from < to {
+    groups_characters(groups, from, to - 1)
+    group_characters(groups[to - 1])
+  }
+}
+
+proof fn group_characters(group: Int) { claim has_only_address_characters(ip_hex(group)) }
+
+proof fn host_characters(host: [u8]) {
+  require is_normal_host(host)
+
+  claim every byte in host { '!' <= byte <= '~' and byte is not '@' | '/' | '?' | '#' }
+  claim if host.starts_with("[") {
+    host.find_or_end(']') == host.size - 1
+  } else {
+    not host.has(':')
+  }
+
+  if host.starts_with("[") and addr.parse_spec(host[1..host.size - 1]) is some(address) {
+    ipv6_characters(address)
+  }
+}
+
+// Nothing in an authority could be taken for the end of it.
+pub proof fn characters(authority: Authority) {
+  require authority.is_normal()
+
+  claim every byte in authority.spelled() { '!' <= byte <= '~' and byte is not '/' | '?' | '#' }
+
+  host_characters(authority.host)
+}
+
+proof fn splits_back(authority: Authority) {
+  spec rest = authority.host + spelled_port(authority.port)
+
+  claim if authority.is_normal() {
+    authority.spelled().find('@') == authority.userinfo.map(text => text.size)
+      and if rest.starts_with("[") {
+        rest.find_or_end(']') + 1 == authority.host.size
+      } else {
+        rest.find_or_end(':') == authority.host.size
+      }
+  }
+
+  if authority.is_normal() { host_characters(authority.host) }
 }
