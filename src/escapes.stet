@@ -40,6 +40,7 @@ pub fn tidy(input: [u8], component: Component) -> List<u8> fails Problem {
 
   // An escaped slash stays escaped, and a slash stays a slash.
   claim if succeeds and component is :path { result.count_of('/') == input.count_of('/') }
+  claim if succeeds and component is :path { begin_alike(result, input) }
 
   var out = List<u8>(), at = 0
   out.reserve(input.size)
@@ -48,6 +49,7 @@ pub fn tidy(input: [u8], component: Component) -> List<u8> fails Problem {
     invariant if is_tidy(input, component) { out == input[..at] and not is_in_escape(input, at) }
     invariant meaning(out, component) + meaning(input[at..], component) == meaning(input, component)
     invariant if component is :path { out.count_of('/') == input[..at].count_of('/') }
+    invariant if component is :path { begin_alike(out, input[..at]) }
 
     spec before = out
     byte = input[at]
@@ -140,6 +142,14 @@ pub spec fn is_tidy(text: [u8], component: Component) -> Bool {
       is_unreserved(text[at]) or is_delimiter(component, text[at])
     }
   }
+}
+
+// How a path begins decides what it's resolved against.
+pub spec fn begin_alike(a: [u8], b: [u8]) -> Bool {
+  (a.size == 0) == (b.size == 0)
+    and (a == "/") == (b == "/")
+    and a.starts_with("/") == b.starts_with("/")
+    and a.starts_with("//") == b.starts_with("//")
 }
 
 spec fn is_in_escape(text: [u8], at: Int) -> Bool {

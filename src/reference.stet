@@ -1,7 +1,7 @@
 // Splits a link, absolute or relative, into its five components (RFC 3986, sections 3 and 4).
 
 import ./authority { Authority }
-import ./escapes
+import ./escapes { Component, is_tidy }
 import ./problem { Problem }
 
 // Each component is spelled in its normal way, but the path still has its dot segments. A component
@@ -16,6 +16,15 @@ pub data Reference {
 
 // Whitespace around the link is ignored (appendix C).
 pub fn parse(link: [u8]) -> Reference fails Problem {
+  claim if succeeds { result.is_normal() }
+  claim every written: Reference {
+    if written.is_normal() and written.scheme is not none and link == written.spelled() {
+      succeeds and result == written
+    }
+  } by {
+    if written.is_normal() and written.scheme is not none { splits_back(written) }
+  }
+
   (page, fragment) = link.trim().cut('#')
   (location, query) = page.cut('?')
   (scheme, hierarchy) = cut_scheme(location)
@@ -46,4 +55,74 @@ fn cut_authority(text: [u8]) -> ([u8]?, [u8]) {
   if not text.starts_with("//") { return (none, text) }
   end = 2 + text[2..].find_or_end('/')
   (text[2..end], text[end..])
+}
+
+pub spec fn Reference.is_normal(self) -> Bool {
+  (if @scheme is some(scheme) { is_normal_scheme(scheme) } else { true })
+    and (if @authority is some(server) {
+      server.is_normal() and (@path.size == 0 or @path.starts_with("/"))
+    } else {
+      not @path.starts_with("//")
+    })
+    and is_tidy(@path, :path)
+    and is_absent_or_tidy(@query, :query)
+    and is_absent_or_tidy(@fragment, :fragment)
+}
+
+pub spec fn is_normal_scheme(scheme: [u8]) -> Bool {
+  scheme.size > 0
+    and scheme[0] is 'a'..='z'
+    and every byte in scheme { byte is 'a'..='z' | '0'..='9' | '+' | '-' | '.' }
+}
+
+pub spec fn is_absent_or_tidy(text: List<u8>?, component: Component) -> Bool {
+  if text is some(present) { is_tidy(present, component) } else { true }
+}
+
+// The components joined together, as in section 5.3.
+pub spec fn Reference.spelled(self) -> [u8] {
+  (if @scheme is some(scheme) { scheme + ":" } else { [] })
+    + spelled_authority(@authority)
+    + @path
+    + delimited('?', @query)
+    + delimited('#', @fragment)
+}
+
+pub spec fn spelled_authority(server: Authority?) -> [u8] {
+  if server is some(present) { "//" + present.spelled() } else { [] }
+}
+
+pub spec fn delimited(delimiter: u8, text: List<u8>?) -> [u8] {
+  if text is some(present) { [delimiter] + present } else { [] }
+}
+
+proof fn splits_back(written: Reference) {
+  require written.is_normal(), written.scheme is not none
+
+  spec scheme = written.scheme else []
+  spec hierarchy = spelled_authority(written.authority) + written.path
+  spec location = scheme + ":" + hierarchy
+  spec page = location + delimited('?', written.query)
+  spec text = written.spelled()
+
+  claim text.trim() == text
+  claim text.cut('#').0 == page and text.cut('#').1 == written.fragment
+  claim page.cut('?').0 == location and page.cut('?').1 == written.query
+  claim location.skip(0, scheme_characters) == scheme.size
+  claim location[scheme.size + 1..] == hierarchy
+  claim if written.authority is some(server) {
+    end = 2 + server.spelled().size
+    hierarchy.starts_with("//")
+      and 2 + hierarchy[2..].find_or_end('/') == end
+      and hierarchy[2..end] == server.spelled()
+      and hierarchy[end..] == written.path
+  } else {
+    hierarchy == written.path
+  }
+
+  if written.authority is some(server) { authority.characters(server) }
+  prove every byte in location { '!' <= byte <= '~' and byte is not '?' | '#' }
+  prove every byte in page { '!' <= byte <= '~' and byte != '#' }
+  prove text == page + delimited('#', written.fragment)
+  prove every byte in text { '!' <= byte <= '~' }
 }
