@@ -3,7 +3,10 @@
 // Text goes in and out as bytes, since a link from a page needn't be valid UTF-8. What comes out
 // is always printable ASCII.
 
+part proofs/normal_form
+
 import ./src/authority { Authority, HostKind }
+import ./src/escapes
 import ./src/paths
 import ./src/problem { Problem }
 import ./src/reference { Reference }
@@ -16,6 +19,15 @@ pub type Url {
   query: List<u8>?,
   fragment: List<u8>?,
 }
+  claim reference.is_normal_scheme(@scheme)
+  claim if @authority is some(server) {
+    server.is_normal()
+      and @path.starts_with("/")
+      and (server.port is none or server.port != default_port(@scheme))
+  }
+  claim escapes.is_tidy(@path, :path) and paths.has_no_dot_segments(@path)
+  claim reference.is_absent_or_tidy(@query, :query)
+  claim reference.is_absent_or_tidy(@fragment, :fragment)
 
 // The components of a Url, without their delimiters. They're in normal form, so they still have
 // their escapes, and they point into the Url.
@@ -38,6 +50,12 @@ pub data Parameter { name: [u8], value: [u8]? }
 
 // Reads an absolute URL, such as the address of a page.
 export fn parse(address: [u8]) -> Url fails Problem {
+  claim every url: Url {
+    if address == url.spelled() { succeeds and result == url }
+  } by {
+    reads_back(url, address)
+  }
+
   Reference { scheme, authority, path, query, fragment } = take reference.parse(address)
   Url(scheme else fail :no_scheme, authority, paths.remove_dot_segments(path), query, fragment)
 }
@@ -47,6 +65,12 @@ export fn normalize(address: [u8]) -> List<u8> fails Problem { parse(address).te
 
 // Returns where a link on this page leads (section 5.2.2).
 export fn Url.resolve(self, link: [u8]) -> Url fails Problem {
+  claim every url: Url {
+    if link == url.spelled() { succeeds and result == url }
+  } by {
+    reads_back(url, link)
+  }
+
   Reference { scheme, authority, path, query, fragment } = take reference.parse(link)
   if scheme is not none or authority is not none {
     Url(scheme else @scheme, authority, paths.remove_dot_segments(path), query, fragment)
@@ -60,6 +84,9 @@ export fn Url.resolve(self, link: [u8]) -> Url fails Problem {
 // Returns a short link that leads from this page to the target. If no relative link does, it's the
 // target's normal form.
 export fn Url.link_to(self, target: Url) -> List<u8> {
+  claim if @resolve(result) returns reached { reached == target }
+  claim @resolve(result) never fails _
+
   if @propose_link(target) is some(link) and @leads_to(link, target) { return link }
   target.text()
 }
@@ -99,6 +126,15 @@ fn Url.new(
   take query: List<u8>?,
   take fragment: List<u8>?,
 ) -> Url {
+  proved require reference.is_normal_scheme(scheme)
+  proved require if authority is some(server) {
+    server.is_normal() and (path.size == 0 or path.starts_with("/"))
+  }
+
+  proved require escapes.is_tidy(path, :path) and paths.has_no_dot_segments(path)
+  proved require reference.is_absent_or_tidy(query, :query)
+  proved require reference.is_absent_or_tidy(fragment, :fragment)
+
   if edit authority is some(server) {
     if server.port == default_port(scheme) { server.port = none }
     if path.is_empty() { path.push('/') }
@@ -115,6 +151,8 @@ fn default_port(scheme: [u8]) -> u16? {
 
 // Returns the normal form.
 export fn Url.text(self) -> List<u8> {
+  claim result == @spelled()
+
   var out = @page()
   add_component(edit out, '#', @fragment)
   out
@@ -188,4 +226,22 @@ fn add_component(edit out: List<u8>, delimiter: u8, component: List<u8>?) {
     out.push(delimiter)
     out.extend(text)
   }
+}
+
+// The normal form, for claims.
+spec fn Url.spelled(self) -> [u8] {
+  @scheme
+    + ":"
+    + reference.spelled_authority(@authority)
+    + @spelled_path()
+    + reference.delimited('?', @query)
+    + reference.delimited('#', @fragment)
+}
+
+spec fn Url.spelled_path(self) -> [u8] {
+  if @authority is none { paths.without_authority(@path) } else { @path }
+}
+
+pub proof fn normalizing_twice_changes_nothing(address: [u8]) {
+  claim if normalize(address) returns once { normalize(once) == once }
 }

@@ -84,6 +84,8 @@ pub fn relative(base: [u8], target: [u8]) -> List<u8> {
 
 // Appends a path that has no authority before it.
 pub fn add_without_authority(edit out: List<u8>, path: [u8]) {
+  claim out == old out + without_authority(path)
+
   if path.starts_with("//") { out.extend("/.") }  // Or its first segment would be read as a host.
   out.extend(path)
 }
@@ -125,3 +127,28 @@ pub spec fn after_rfc_steps(input: [u8], output: [u8]) -> [u8] {
 }
 
 spec fn without_last_segment(path: [u8]) -> [u8] { path[..path.find_last('/') else 0] }
+
+pub spec fn without_authority(path: [u8]) -> [u8] {
+  if path.starts_with("//") { "/." + path } else { path }
+}
+
+pub proof fn without_authority_reads_back(path: [u8]) {
+  require has_no_dot_segments(path), is_tidy(path, :path)
+
+  claim is_tidy(without_authority(path), :path)
+  claim after_rfc_steps(without_authority(path), []) == path
+
+  steps_only_move(path, [])
+}
+
+pub proof fn steps_only_move(input: [u8], output: [u8]) {
+  require has_no_dot_segments(input)
+  decreases input.size
+
+  claim after_rfc_steps(input, output) == output + input
+
+  if input.size > 0 {
+    end = 1 + input[1..].find_or_end('/')
+    steps_only_move(input[end..], output + input[..end])
+  }
+}

@@ -1,0 +1,23 @@
+part of links
+
+// A Url's normal form spells a Reference from which that Url is built again.
+proof fn reads_back(url: Url, text: [u8]) {
+  require text.size <= 1 << 48
+
+  claim if text == url.spelled() {
+    written = Reference {
+      scheme: url.scheme,
+      authority: url.authority,
+      path: url.spelled_path(),
+      query: url.query,
+      fragment: url.fragment,
+    }
+
+    written.is_normal()
+      and written.spelled() == text
+      and paths.after_rfc_steps(written.path, []) == url.path
+  }
+
+  paths.without_authority_reads_back(url.path)
+  paths.steps_only_move(url.path, [])
+}
