@@ -5,6 +5,9 @@
 
 part proofs/normal_form
 
+// A panic would abort the caller's whole process.
+must not panic
+
 import ./src/authority { Authority, HostKind }
 import ./src/escapes
 import ./src/paths
@@ -50,6 +53,7 @@ pub data Parameter { name: [u8], value: [u8]? }
 
 // Reads an absolute URL, such as the address of a page.
 export fn parse(address: [u8]) -> Url fails Problem {
+  claim terminates
   claim every url: Url {
     if address == url.spelled() { succeeds and result == url }
   } by {
@@ -65,10 +69,16 @@ export fn normalize(address: [u8]) -> List<u8> fails Problem { parse(address).te
 
 // Returns where a link on this page leads (section 5.2.2).
 export fn Url.resolve(self, link: [u8]) -> Url fails Problem {
+  claim terminates
   claim every url: Url {
     if link == url.spelled() { succeeds and result == url }
   } by {
     reads_back(url, link)
+  }
+
+  // No amount of `../` or of escapes takes a link off the page's site.
+  claim if succeeds and not reference.may_name_site(link) {
+    result.scheme == @scheme and result.authority == @authority
   }
 
   Reference { scheme, authority, path, query, fragment } = take reference.parse(link)
@@ -84,6 +94,7 @@ export fn Url.resolve(self, link: [u8]) -> Url fails Problem {
 // Returns a short link that leads from this page to the target. If no relative link does, it's the
 // target's normal form.
 export fn Url.link_to(self, target: Url) -> List<u8> {
+  claim terminates
   claim if @resolve(result) returns reached { reached == target }
   claim @resolve(result) never fails _
 
@@ -151,6 +162,7 @@ fn default_port(scheme: [u8]) -> u16? {
 
 // Returns the normal form.
 export fn Url.text(self) -> List<u8> {
+  claim terminates
   claim result == @spelled()
 
   var out = @page()
@@ -169,6 +181,8 @@ export fn Url.page(self) -> List<u8> {
 
 // Returns the components.
 export fn Url.parts(self) -> Parts {
+  claim terminates
+
   var parts = Parts {
     scheme: @scheme,
     userinfo: none,
@@ -191,6 +205,8 @@ export fn Url.parts(self) -> Parts {
 // Returns the path's segments, which point into the Url. A path that ends in a slash ends in an
 // empty one.
 export fn Url.segments(self) -> List<[u8]> {
+  claim terminates
+
   if @path.is_empty() { return [] }
   (@path.strip_prefix("/") else @path[..]).split('/').list()
 }
@@ -198,6 +214,8 @@ export fn Url.segments(self) -> List<[u8]> {
 // Returns what's between the query's `&` signs, in order and without the empty ones. They point
 // into the Url.
 export fn Url.parameters(self) -> List<Parameter> {
+  claim terminates
+
   var parameters = List<Parameter>()
   if @query is some(query) {
     for pair in query.split('&') {

@@ -17,6 +17,10 @@ pub data Reference {
 // Whitespace around the link is ignored (appendix C).
 pub fn parse(link: [u8]) -> Reference fails Problem {
   claim if succeeds { result.is_normal() }
+  claim if succeeds and not may_name_site(link) {
+    result.scheme is none and result.authority is none
+  }
+
   claim every written: Reference {
     if written.is_normal() and written.scheme is not none and link == written.spelled() {
       succeeds and result == written
@@ -55,6 +59,12 @@ fn cut_authority(text: [u8]) -> ([u8]?, [u8]) {
   if not text.starts_with("//") { return (none, text) }
   end = 2 + text[2..].find_or_end('/')
   (text[2..end], text[end..])
+}
+
+// Whether the link begins with `//`, or has a colon before its first `/`, `?` or `#`.
+pub spec fn may_name_site(link: [u8]) -> Bool {
+  text = link.trim()
+  text.starts_with("//") or text.cut('#').0.cut('?').0.cut('/').0.has(':')
 }
 
 pub spec fn Reference.is_normal(self) -> Bool {
