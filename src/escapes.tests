@@ -44,3 +44,26 @@ test "only the escapes of letters, digits and -._~ are decoded" {
     }
   }
 }
+
+// The claims take `is_delimiter` as given, so this checks it against the grammar in appendix A.
+test "exactly the characters that the grammar allows stay unescaped" {
+  for component in Component.all {
+    allowed = "-._~!$&'()*+,;=" + match component {
+      :host => ""
+      :userinfo => ":"
+      :path => ":@/"
+      :query | :fragment => ":@/?"
+    }
+
+    for number in 0..256 {
+      byte = u8(number)
+      if byte.is_letter() or byte.is_digit() { continue }
+      if allowed.has(byte) {
+        expect tidy([byte], component) == [byte]
+      } else {
+        escaped = tidied([byte], component) catch _ { continue }
+        expect escaped == "%{byte.hex(2)}".upper_ascii()
+      }
+    }
+  }
+}
