@@ -91,13 +91,14 @@ export fn Url.resolve(self, link: [u8]) -> Url fails Problem {
   }
 }
 
-// Returns a short link that leads from this page to the target. If no relative link does, it's the
-// target's normal form.
+// Returns a short link that leads from this page to the target. If the two have too little in
+// common, it's the target's normal form.
 export fn Url.link_to(self, target: Url) -> List<u8> {
   claim terminates
   claim if @resolve(result) returns reached { reached == target }
   claim @resolve(result) never fails _
 
+  // This check is what the claims rest on, so `propose_link` is free to change.
   if @propose_link(target) is some(link) and @leads_to(link, target) { return link }
   target.text()
 }

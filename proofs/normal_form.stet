@@ -19,5 +19,4 @@ proof fn reads_back(url: Url, text: [u8]) {
   }
 
   paths.without_authority_reads_back(url.path)
-  paths.steps_only_move(url.path, [])
 }

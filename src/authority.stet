@@ -50,7 +50,6 @@ fn parse_host(text: [u8]) -> List<u8> fails Problem {
   address = addr.parse(text[1..text.size - 1]) else fail :bad_address
   if address is :v4(_) { fail :bad_address }
   proof addr.text_round_trip(address)
-  proof ipv6_characters(address)
   concat(["[", address.text(), "]"])
 }
 
@@ -70,8 +69,6 @@ fn is_future_address(text: [u8]) -> Bool {
 fn parse_port(text: [u8]) -> u16? fails Problem {
   claim every port: u16? {
     if text == spelled_port(port) { succeeds and result == port }
-  } by {
-    if port is some(number) { decimal_back(number) }
   }
 
   if text.is_empty() or text == ":" { return none }
@@ -108,6 +105,8 @@ pub fn Authority.host_kind(self) -> HostKind {
     none => if is_bracketed { :future_address } else { :name }
   }
 }
+
+// The rest of this file is only for the proofs.
 
 pub spec fn Authority.spelled(self) -> [u8] {
   spelled_userinfo(@userinfo) + @host + spelled_port(@port)
@@ -153,10 +152,13 @@ proof fn ipv6_characters(address: addr.Addr) {
 
   if address is :v6(high, low) {
     groups = addr.groups(high, low)
+
+    // The groups before a `::`, or all eight.
     prove every to in 0..=8 { has_only_address_characters(ip_joined(groups, 0, to)) } by {
       groups_characters(groups, 0, to)
     }
 
+    // The groups after it.
     prove every from in 0..=8 { has_only_address_characters(ip_joined(groups, from, 8)) } by {
       groups_characters(groups, from, 8)
     }
@@ -197,8 +199,6 @@ pub proof fn characters(authority: Authority) {
   require authority.is_normal()
 
   claim every byte in authority.spelled() { '!' <= byte <= '~' and byte is not '/' | '?' | '#' }
-
-  host_characters(authority.host)
 }
 
 proof fn splits_back(authority: Authority) {

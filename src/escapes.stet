@@ -104,6 +104,8 @@ fn hex_digit(value: u8) -> u8 {
   if value < 10 { '0' + value } else { 'A' + (value - 10) }
 }
 
+// The rest of this file is only for the proofs.
+
 // What a component says, as one number for each character or escape. That's the byte that it stands
 // for, or 256 more for a delimiter, so `/` and `%2F` differ while `a` and `%61` don't.
 pub spec fn meaning(text: [u8], component: Component) -> [Int] {
@@ -189,7 +191,6 @@ pub proof fn tidy_texts_join(a: [u8], b: [u8], component: Component) {
 
   if a.size > 0 {
     step = if a[0] == '%' { 3 } else { 1 }
-    prove (a + b)[step..] == a[step..] + b
     tidy_texts_join(a[step..], b, component)
   }
 }

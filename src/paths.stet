@@ -13,14 +13,12 @@ pub fn remove_dot_segments(path: [u8]) -> List<u8> {
   var out = List<u8>(), at = 0
   out.reserve(path.size)
   while at < path.size {
-    invariant at <= path.size
     invariant at == path.size
       or path[at] == '/'
       or (out.size == 0 and (at == 0 or path[at - 1] == '/'))
     invariant after_rfc_steps(path[at..], out) == after_rfc_steps(path, [])
-    invariant has_no_dot_segments(out)
+    invariant has_no_dot_segments(out)  // Dropping the last segment can't uncover one.
     invariant if has_no_dot_segments(path) { out == path[..at] }
-    invariant if is_tidy(path, :path) { is_tidy(out, :path) }
     invariant if path.starts_with("/") {
       out.starts_with("/") or (out.size == 0 and at < path.size and path[at] == '/')
     }
@@ -90,6 +88,8 @@ pub fn add_without_authority(edit out: List<u8>, path: [u8]) {
   out.extend(path)
 }
 
+// The rest of this file is only for the proofs.
+
 pub spec fn has_no_dot_segments(path: [u8]) -> Bool {
   every at in 0..path.size {
     if path[at] == '.' and (at == 0 or path[at - 1] == '/') {
@@ -141,7 +141,7 @@ pub proof fn without_authority_reads_back(path: [u8]) {
   steps_only_move(path, [])
 }
 
-pub proof fn steps_only_move(input: [u8], output: [u8]) {
+proof fn steps_only_move(input: [u8], output: [u8]) {
   require has_no_dot_segments(input)
   decreases input.size
 

@@ -61,6 +61,8 @@ fn cut_authority(text: [u8]) -> ([u8]?, [u8]) {
   (text[2..end], text[end..])
 }
 
+// The rest of this file is only for the proofs.
+
 // Whether the link begins with `//`, or has a colon before its first `/`, `?` or `#`.
 pub spec fn may_name_site(link: [u8]) -> Bool {
   text = link.trim()
@@ -134,5 +136,4 @@ proof fn splits_back(written: Reference) {
   prove every byte in location { '!' <= byte <= '~' and byte is not '?' | '#' }
   prove every byte in page { '!' <= byte <= '~' and byte != '#' }
   prove text == page + delimited('#', written.fragment)
-  prove every byte in text { '!' <= byte <= '~' }
 }
