@@ -16,3 +16,20 @@
 4. A link leads where RFC 3986 says, and one that names no scheme or host stays on the page's site.
 5. Spellings that RFC 3986 calls equivalent get the same normal form.
 6. No link, however broken or long, crashes or hangs the checker.
+
+## Other rules
+- Whitespace around a link is ignored. A control character inside it is refused.
+- Outside the host, a byte that RFC 3986 doesn't allow there is escaped: a space, ``" < > [ ] ^ ` { | }``,
+  a second `#`, or anything beyond ASCII. But a backslash before the query is refused, and so is a
+  second `@` in the authority.
+- In a host, bytes beyond ASCII are escaped, and not turned into Punycode. Other characters that
+  aren't allowed there are refused. A final dot is kept.
+- An IPv6 address is written as RFC 5952 says. One with a zone, such as `%25eth0`, is refused.
+- A port above 65535 is refused, though the RFC's grammar has no limit, since nothing could fetch it.
+- What comes before a colon is a scheme only if it's spelled like one, so `10:30.html` is a path.
+- A link with a scheme is always absolute, so `http:g` stays `http:g`.
+- Dot segments are removed under every scheme, even `data:`, and from the base before it's used.
+- A path that begins with `//` and has no host is written with `/.` before it.
+- The query's order, an empty query, an empty fragment and doubled slashes are all kept.
+- A written link keeps the slash in `./` and `../`, and is empty if the target is the page itself.
+  It begins at the root only if that's shorter.
