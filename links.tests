@@ -116,6 +116,11 @@ test resolved {
   "mailto:ann@h", "?subject=hi"  => "mailto:ann@h?subject=hi"
 }
 
+test "a backslash is escaped from the query on" {
+  expect resolved("http://h/", `a#b\c`) == "http://h/a#b%5Cc"
+  expect resolved("http://h/", `a?b\c`) == "http://h/a?b%5Cc"
+}
+
 test "a link that a browser would take to another site is refused" {
   expect resolved("http://h/", each(`\\other`, `/\other`, "/\t/other")) fails :bad_character
 }

@@ -2,6 +2,7 @@
 // sections 2 and 6.2.2).
 
 import ./problem { Problem }
+import ./rfc { data_meaning, escape_value, is_unreserved, meaning }
 
 pub type Component = userinfo | host | path | query | fragment
 
@@ -34,6 +35,12 @@ table is_refused(component: Component, byte: u8) -> Bool {
 // Returns the component with unreserved characters decoded, other escapes in upper case, and bytes
 // that a URL can't hold escaped. A host's letters are also put in lower case.
 pub fn tidy(input: [u8], component: Component) -> List<u8> fails Problem {
+  claim succeeds == rfc.is_readable(input, component)
+  claim if fails problem {
+    (problem is :bad_escape and rfc.has_broken_escape(input))
+      or (problem is :bad_character and rfc.has_refused_byte(input, component))
+  }
+
   claim if succeeds { is_tidy(result, component) }
   claim if is_tidy(input, component) { succeeds and result == input }
   claim if succeeds { meaning(result, component) == meaning(input, component) }
@@ -46,6 +53,11 @@ pub fn tidy(input: [u8], component: Component) -> List<u8> fails Problem {
   out.reserve(input.size)
   while at < input.size {
     invariant at <= input.size and is_tidy(out, component)
+    invariant every done in 0..at {
+      not rfc.is_refused(component, input[done])
+        and (input[done] != '%' or rfc.has_two_digits_after(input, done))
+    }
+
     invariant if is_tidy(input, component) { out == input[..at] and not is_in_escape(input, at) }
     invariant meaning(out, component) + meaning(input[at..], component) == meaning(input, component)
     invariant if component is :path { out.count_of('/') == input[..at].count_of('/') }
@@ -106,30 +118,6 @@ fn hex_digit(value: u8) -> u8 {
 
 // The rest of this file is only for the proofs.
 
-// What a component says, as one number for each character or escape. That's the byte that it stands
-// for, or 256 more for a delimiter, so `/` and `%2F` differ while `a` and `%61` don't.
-pub spec fn meaning(text: [u8], component: Component) -> [Int] {
-  if text.size == 0 { return [] }
-  if text[0] == '%' and text.size >= 3 {
-    [data_meaning(escape_value(text, 0), component)] + meaning(text[3..], component)
-  } else if is_delimiter(component, text[0]) {
-    [256 + text[0]] + meaning(text[1..], component)
-  } else {
-    [data_meaning(text[0], component)] + meaning(text[1..], component)
-  }
-}
-
-// Case means nothing in a host.
-spec fn data_meaning(byte: Int, component: Component) -> Int {
-  if component is :host and 'A' <= byte <= 'Z' { byte + 32 } else { byte }
-}
-
-spec fn escape_value(text: [u8], at: Int) -> Int {
-  require 0 <= at < text.size - 2
-
-  16 * digit_of(text[at + 1]) + digit_of(text[at + 2])
-}
-
 // Whether the component is in its normal spelling.
 pub spec fn is_tidy(text: [u8], component: Component) -> Bool {
   every at in 0..text.size {
@@ -141,7 +129,7 @@ pub spec fn is_tidy(text: [u8], component: Component) -> Bool {
     } else if component is :host and 'A' <= text[at] <= 'Z' {
       is_in_escape(text, at)
     } else {
-      is_unreserved(text[at]) or is_delimiter(component, text[at])
+      is_unreserved(text[at]) or rfc.is_delimiter(component, text[at])
     }
   }
 }
@@ -161,16 +149,6 @@ spec fn is_in_escape(text: [u8], at: Int) -> Bool {
 }
 
 spec fn is_upper_hex(byte: u8) -> Bool { byte is '0'..='9' | 'A'..='F' }
-
-spec fn is_unreserved(byte: Int) -> Bool {
-  'a' <= byte <= 'z'
-    or 'A' <= byte <= 'Z'
-    or '0' <= byte <= '9'
-    or byte == '-'
-    or byte == '.'
-    or byte == '_'
-    or byte == '~'
-}
 
 spec fn spelling(byte: u8, component: Component) -> [u8] {
   if not is_unreserved(byte) { return ['%', hex_digit(byte / 16), hex_digit(byte % 16)] }

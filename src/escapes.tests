@@ -45,8 +45,15 @@ test "only the escapes of letters, digits and -._~ are decoded" {
   }
 }
 
-// The claims take `is_delimiter` as given, so this checks it against the grammar in appendix A.
-test "exactly the characters that the grammar allows stay unescaped" {
+// The printable characters that NOTES.md says are refused. A lone % is a broken escape instead.
+table refused_in(component: Component) -> Str {
+  :host               => " \"#/:<>?@[\\]^`\{|}"
+  :userinfo           => "@\\"
+  :path               => "\\"
+  :query or :fragment => ""
+}
+
+test "each byte is kept if the grammar allows it, and else is escaped unless it has to be refused" {
   for component in Component.all {
     allowed = "-._~!$&'()*+,;=" + match component {
       :host => ""
@@ -57,12 +64,15 @@ test "exactly the characters that the grammar allows stay unescaped" {
 
     for number in 0..256 {
       byte = u8(number)
-      if byte.is_letter() or byte.is_digit() { continue }
-      if allowed.has(byte) {
-        expect tidy([byte], component) == [byte]
+      if byte.is_letter() or byte.is_digit() or allowed.has(byte) {
+        expect tidy([byte], component)
+          == [if component is :host { byte.lower_ascii() } else { byte }]
+      } else if byte == '%' {
+        expect tidy([byte], component) fails :bad_escape
+      } else if byte < ' ' or byte == 0x7f or refused_in(component).has(byte) {
+        expect tidy([byte], component) fails :bad_character
       } else {
-        escaped = tidied([byte], component) catch _ { continue }
-        expect escaped == "%{byte.hex(2)}".upper_ascii()
+        expect tidied([byte], component) == "%{byte.hex(2)}".upper_ascii()
       }
     }
   }
