@@ -3,6 +3,7 @@
 import addr
 import ./escapes
 import ./problem { Problem }
+import ./rfc
 
 // Each field is in normal form. An address in the host keeps its brackets.
 pub data Authority { userinfo: List<u8>?, host: List<u8>, port: u16? }
@@ -11,7 +12,8 @@ pub data Authority { userinfo: List<u8>?, host: List<u8>, port: u16? }
 pub type HostKind = name | ipv4([u8; 4]) | ipv6([u8; 16]) | future_address
 
 pub fn parse(text: [u8]) -> Authority fails Problem {
-  claim if succeeds { result.is_normal() }
+  claim succeeds == rfc.is_readable_server(text)
+  claim if succeeds { result.is_normal() and result.meaning() == rfc.server(text) }
   claim every written: Authority {
     if written.is_normal() and text == written.spelled() { succeeds and result == written }
   } by {
@@ -38,7 +40,11 @@ fn host_end(text: [u8]) -> Size {
 }
 
 fn parse_host(text: [u8]) -> List<u8> fails Problem {
-  claim if succeeds { is_normal_host(result) }
+  claim succeeds == rfc.is_readable_host(text)
+  claim if succeeds {
+    is_normal_host(result) and rfc.host(result) == rfc.host(text)
+  }
+
   claim if is_normal_host(text) { succeeds and result == text }
 
   if not text.starts_with("[") { return escapes.tidy(text, :host) }
@@ -67,6 +73,8 @@ fn is_future_address(text: [u8]) -> Bool {
 
 // Reads what follows the host. A colon with no digits after it names no port.
 fn parse_port(text: [u8]) -> u16? fails Problem {
+  claim succeeds == rfc.is_readable_port(text)
+  claim if succeeds { port_number(result) == rfc.port(text) }
   claim every port: u16? {
     if text == spelled_port(port) { succeeds and result == port }
   }
@@ -107,6 +115,18 @@ pub fn Authority.host_kind(self) -> HostKind {
 }
 
 // The rest of this file is only for the proofs.
+
+pub spec fn Authority.meaning(self) -> rfc.Server {
+  rfc.Server {
+    userinfo: rfc.optional_meaning(@userinfo, :userinfo),
+    host: rfc.host(@host),
+    port: port_number(@port),
+  }
+}
+
+pub spec fn port_number(port: u16?) -> Int? {
+  if port is some(number) { Int(number) } else { none }
+}
 
 pub spec fn Authority.spelled(self) -> [u8] {
   spelled_userinfo(@userinfo) + @host + spelled_port(@port)

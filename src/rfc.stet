@@ -2,7 +2,10 @@
 // hold the code to this. None of it is built, and it must never call the code, or one slip would
 // change both.
 
+import addr
 import ./escapes { Component }
+
+// Characters and escapes (section 2).
 
 // Whether the grammar in appendix A lets this reserved character stand unescaped in the component.
 pub spec fn is_delimiter(component: Component, byte: u8) -> Bool {
@@ -76,4 +79,93 @@ pub spec fn escape_value(text: [u8], at: Int) -> Int {
   require 0 <= at < text.size - 2
 
   16 * digit_of(text[at + 1]) + digit_of(text[at + 2])
+}
+
+pub spec fn optional_meaning(text: [u8]?, component: Component) -> [Int]? {
+  if text is some(present) { meaning(present, component) } else { none }
+}
+
+pub spec fn is_absent_or_readable(text: [u8]?, component: Component) -> Bool {
+  if text is some(present) { is_readable(present, component) } else { true }
+}
+
+// The authority (section 3.2).
+
+// What an authority means.
+pub spec data Server { userinfo: [Int]?, host: Host, port: Int? }
+
+// An IPv4 address has only one spelling apart from escapes, so it's left as a name.
+pub spec type Host = name([Int]) | ipv6(addr.Addr) | future_address([u8])
+
+// An authority as it's written. The host has its brackets, and the port has its colon.
+pub spec data WrittenServer { userinfo: [u8]?, host: [u8], port: [u8] }
+
+pub spec fn split_server(text: [u8]) -> WrittenServer {
+  (first, after_user) = text.cut('@')
+  rest = after_user else text
+  end = if rest.starts_with("[") {
+    if rest.find(']') is some(bracket) { bracket + 1 } else { rest.size }
+  } else {
+    rest.find(':') else rest.size
+  }
+
+  WrittenServer {
+    userinfo: if after_user is none { none } else { first },
+    host: rest[..end],
+    port: rest[end..],
+  }
+}
+
+pub spec fn server(text: [u8]) -> Server {
+  written = split_server(text)
+  Server {
+    userinfo: optional_meaning(written.userinfo, :userinfo),
+    host: host(written.host),
+    port: port(written.port),
+  }
+}
+
+pub spec fn is_readable_server(text: [u8]) -> Bool {
+  written = split_server(text)
+  is_absent_or_readable(written.userinfo, :userinfo)
+    and is_readable_host(written.host)
+    and is_readable_port(written.port)
+}
+
+pub spec fn host(text: [u8]) -> Host {
+  inside = in_brackets(text) else return :name(meaning(text, :host))
+  if addr.parse_spec(inside) is some(address) {
+    :ipv6(address)
+  } else {
+    :future_address(inside.lower_ascii())
+  }
+}
+
+pub spec fn is_readable_host(text: [u8]) -> Bool {
+  inside = in_brackets(text) else return is_readable(text, :host)
+  addr.parse_spec(inside) is some(:v6(_, _)) or is_future_address(inside.lower_ascii())
+}
+
+spec fn in_brackets(text: [u8]) -> [u8]? {
+  if text.starts_with("[") and text.ends_with("]") { text[1..text.size - 1] } else { none }
+}
+
+// Whether the text, which is in lower case, is an IPvFuture.
+pub spec fn is_future_address(text: [u8]) -> Bool {
+  dot = text.find_or_end('.')
+  1 < dot < text.size - 1
+    and text[0] == 'v'
+    and (every at in 1..dot { digit_of(text[at]) < 16 })
+    and every byte in text { is_unreserved(byte) or is_sub_delimiter(byte) or byte == ':' }
+}
+
+pub spec fn port(text: [u8]) -> Int? {
+  if text.size <= 1 { none } else { value_of_digits(text[1..], 10) }
+}
+
+pub spec fn is_readable_port(text: [u8]) -> Bool {
+  text.size == 0
+    or (text[0] == ':'
+      and (every byte in text[1..] { '0' <= byte <= '9' })
+      and value_of_digits(text[1..], 10) <= 65_535)
 }
