@@ -3,6 +3,7 @@
 import ./authority { Authority }
 import ./escapes { Component, is_tidy }
 import ./problem { Problem }
+import ./rfc
 
 // Each component is spelled in its normal way, but the path still has its dot segments. A component
 // that's empty isn't the same as one that's absent.
@@ -16,7 +17,11 @@ pub data Reference {
 
 // Whitespace around the link is ignored (appendix C).
 pub fn parse(link: [u8]) -> Reference fails Problem {
-  claim if succeeds { result.is_normal() }
+  claim succeeds == rfc.is_readable_link(link)
+  claim if succeeds {
+    result.is_normal() and result.meaning() == rfc.reference(link)
+  }
+
   claim if succeeds and not may_name_site(link) {
     result.scheme is none and result.authority is none
   }
@@ -47,6 +52,12 @@ const scheme_characters =
 
 // If what's before the first colon can't be a scheme, as in `10:30.html`, it's part of the path.
 fn cut_scheme(text: [u8]) -> ([u8]?, [u8]) {
+  claim if text.cut(':').1 is some(rest) and rfc.is_scheme(text.cut(':').0) {
+    result.0 == text.cut(':').0 and result.1 == rest
+  } else {
+    result.0 is none and result.1 == text
+  }
+
   end = text.skip(0, scheme_characters)
   if end < text.size and text[end] == ':' and text[0].is_letter() {
     (text[..end], text[end + 1..])
@@ -67,6 +78,20 @@ fn cut_authority(text: [u8]) -> ([u8]?, [u8]) {
 pub spec fn may_name_site(link: [u8]) -> Bool {
   text = link.trim()
   text.starts_with("//") or text.cut('#').0.cut('?').0.cut('/').0.has(':')
+}
+
+pub spec fn Reference.meaning(self) -> rfc.Meaning {
+  rfc.Meaning {
+    scheme: @scheme,
+    server: optional_server(@authority),
+    path: rfc.meaning(@path, :path),
+    query: rfc.optional_meaning(@query, :query),
+    fragment: rfc.optional_meaning(@fragment, :fragment),
+  }
+}
+
+pub spec fn optional_server(server: Authority?) -> rfc.Server? {
+  if server is some(present) { present.meaning() } else { none }
 }
 
 pub spec fn Reference.is_normal(self) -> Bool {

@@ -169,3 +169,61 @@ pub spec fn is_readable_port(text: [u8]) -> Bool {
       and (every byte in text[1..] { '0' <= byte <= '9' })
       and value_of_digits(text[1..], 10) <= 65_535)
 }
+
+// A whole link (sections 3 and 4).
+
+// What a link or an address means. A component that's empty isn't the same as one that's absent.
+pub spec data Meaning {
+  scheme: [u8]?,
+  server: Server?,
+  path: [Int],
+  query: [Int]?,
+  fragment: [Int]?,
+}
+
+// A link as it's written, without the delimiters between its components.
+pub spec data Written { scheme: [u8]?, server: [u8]?, path: [u8], query: [u8]?, fragment: [u8]? }
+
+// Splits a link as the pattern in appendix B does, but a scheme has to be spelled like one.
+pub spec fn split(link: [u8]) -> Written {
+  (page, fragment) = link.trim().cut('#')
+  (location, query) = page.cut('?')
+  (first, after_colon) = location.cut(':')
+  has_scheme = after_colon is not none and is_scheme(first)
+  hierarchy = if has_scheme { location[first.size + 1..] } else { location }
+  has_server = hierarchy.starts_with("//")
+  server_text = if has_server { hierarchy[2..].cut('/').0 } else { [] }
+  Written {
+    scheme: if has_scheme { first } else { none },
+    server: if has_server { server_text } else { none },
+    path: if has_server { hierarchy[2 + server_text.size..] } else { hierarchy },
+    query,
+    fragment,
+  }
+}
+
+pub spec fn is_scheme(text: [u8]) -> Bool {
+  text.size > 0
+    and text[0] is 'a'..='z' | 'A'..='Z'
+    and every byte in text { byte is 'a'..='z' | 'A'..='Z' | '0'..='9' | '+' | '-' | '.' }
+}
+
+// What a link says before it's resolved, so its path still has its dot segments.
+pub spec fn reference(link: [u8]) -> Meaning {
+  written = split(link)
+  Meaning {
+    scheme: if written.scheme is some(text) { text.lower_ascii() } else { none },
+    server: if written.server is some(text) { server(text) } else { none },
+    path: meaning(written.path, :path),
+    query: optional_meaning(written.query, :query),
+    fragment: optional_meaning(written.fragment, :fragment),
+  }
+}
+
+pub spec fn is_readable_link(link: [u8]) -> Bool {
+  written = split(link)
+  (if written.server is some(text) { is_readable_server(text) } else { true })
+    and is_readable(written.path, :path)
+    and is_absent_or_readable(written.query, :query)
+    and is_absent_or_readable(written.fragment, :fragment)
+}
