@@ -1,6 +1,9 @@
 // Removes a path's dot segments, and joins paths (RFC 3986, section 5.2).
 
+part proofs/path_meaning
+
 import ./escapes { is_tidy }
+import ./rfc
 
 // Returns the path without its `.` and `..` segments (section 5.2.4).
 pub fn remove_dot_segments(path: [u8]) -> List<u8> {
@@ -9,6 +12,9 @@ pub fn remove_dot_segments(path: [u8]) -> List<u8> {
   claim if has_no_dot_segments(path) { result == path }
   claim if is_tidy(path, :path) { is_tidy(result, :path) }
   claim if path.starts_with("/") { result.starts_with("/") }
+  claim if is_tidy(path, :path) { meaning(result) == rfc.remove_dot_segments(meaning(path)) } by {
+    steps_keep_meaning(path, [])
+  }
 
   var out = List<u8>(), at = 0
   out.reserve(path.size)
@@ -58,6 +64,18 @@ pub fn resolve(base: [u8], link: [u8]) -> List<u8> {
   claim has_no_dot_segments(result)
   claim if is_tidy(base, :path) and is_tidy(link, :path) { is_tidy(result, :path) }
   claim if base.starts_with("/") { result.starts_with("/") }
+  claim if is_tidy(base, :path) and is_tidy(link, :path) {
+    meaning(result) == rfc.remove_dot_segments(
+      if rfc.begins(meaning(link), [rfc.slash]) {
+        meaning(link)
+      } else {
+        rfc.folder(meaning(base)) + meaning(link)
+      }
+    )
+  } by {
+    last_slash_is_kept(base)
+    escapes.tidy_texts_join(folder(base), link, :path)
+  }
 
   if link.starts_with("/") { return remove_dot_segments(link) }
   remove_dot_segments(concat([folder(base), link]))
@@ -89,6 +107,8 @@ pub fn add_without_authority(edit out: List<u8>, path: [u8]) {
 }
 
 // The rest of this file is only for the proofs.
+
+pub spec fn meaning(path: [u8]) -> [Int] { rfc.meaning(path, :path) }
 
 pub spec fn has_no_dot_segments(path: [u8]) -> Bool {
   every at in 0..path.size {

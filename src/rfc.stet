@@ -152,10 +152,10 @@ spec fn in_brackets(text: [u8]) -> [u8]? {
 
 // Whether the text, which is in lower case, is an IPvFuture.
 pub spec fn is_future_address(text: [u8]) -> Bool {
-  dot = text.find_or_end('.')
-  1 < dot < text.size - 1
+  version_end = text.find_or_end('.')
+  1 < version_end < text.size - 1
     and text[0] == 'v'
-    and (every at in 1..dot { digit_of(text[at]) < 16 })
+    and (every at in 1..version_end { digit_of(text[at]) < 16 })
     and every byte in text { is_unreserved(byte) or is_sub_delimiter(byte) or byte == ':' }
 }
 
@@ -226,4 +226,45 @@ pub spec fn is_readable_link(link: [u8]) -> Bool {
     and is_readable(written.path, :path)
     and is_absent_or_readable(written.query, :query)
     and is_absent_or_readable(written.fragment, :fragment)
+}
+
+// Paths (section 5.2). These work on meanings, so `%2E` is a dot, and `%2F` isn't a slash.
+
+pub const slash: Int = 256 + '/'
+pub const dot: Int = '.'
+
+pub spec fn remove_dot_segments(path: [Int]) -> [Int] { after_steps(path, []) }
+
+// Steps A to E of section 5.2.4, which move the path from an input buffer to an output buffer.
+pub spec fn after_steps(input: [Int], output: [Int]) -> [Int] {
+  decreases input.size
+
+  if input.size == 0 { return output }
+  if begins(input, [dot, dot, slash]) { return after_steps(input[3..], output) }
+  if begins(input, [dot, slash]) or begins(input, [slash, dot, slash]) {
+    return after_steps(input[2..], output)
+  }
+
+  if input == [slash, dot] { return output + [slash] }
+  if begins(input, [slash, dot, dot, slash]) {
+    return after_steps(input[3..], before_last_slash(output))
+  }
+
+  if input == [slash, dot, dot] { return before_last_slash(output) + [slash] }
+  if input == [dot] or input == [dot, dot] { return output }
+  end = 1 + (input[1..].find(slash) else input.size - 1)
+  after_steps(input[end..], output + input[..end])
+}
+
+pub spec fn begins(path: [Int], start: [Int]) -> Bool {
+  start.size <= path.size and path[..start.size] == start
+}
+
+pub spec fn before_last_slash(path: [Int]) -> [Int] {
+  path[..path.find_last_where(item => item == slash) else 0]
+}
+
+// The path up to and including its last slash.
+pub spec fn folder(path: [Int]) -> [Int] {
+  if path.has(slash) { before_last_slash(path) + [slash] } else { [] }
 }
