@@ -13,6 +13,7 @@ import ./src/escapes
 import ./src/paths
 import ./src/problem { Problem }
 import ./src/reference { Reference }
+import ./src/rfc
 
 // An absolute URL in normal form.
 pub type Url {
@@ -156,6 +157,8 @@ fn Url.new(
 }
 
 fn default_port(scheme: [u8]) -> u16? {
+  claim authority.port_number(result) == rfc.default_port(scheme)
+
   if scheme == "http" or scheme == "ws" { return 80 }
   if scheme == "https" or scheme == "wss" { return 443 }
   if scheme == "ftp" { 21 } else { none }

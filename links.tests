@@ -26,6 +26,13 @@ test normal {
   "a:"                      => "a:"
 }
 
+test "a scheme that only resembles a known one has no default port" {
+  scheme = each("ftps", "sftp", "ft", "httpx", "shttp", "https+x", "wsx", "wsss", "w")
+  address = "{scheme}://h:{each(21, 80, 443)}/"
+  expect normal(address) == address
+  expect port("{scheme}://h/") is none
+}
+
 test "removing dot segments never makes a host out of a path" {
   expect normal(each("a:/.//evil", "a:/b/..//evil", "a:b/..//evil")) == "a:/.//evil"
 }

@@ -268,3 +268,14 @@ pub spec fn before_last_slash(path: [Int]) -> [Int] {
 pub spec fn folder(path: [Int]) -> [Int] {
   if path.has(slash) { before_last_slash(path) + [slash] } else { [] }
 }
+
+// Where a link leads (sections 5.2.2 and 6.2.3).
+
+pub spec fn default_port(scheme: [u8]) -> Int? {
+  match scheme {
+    "ftp" => 21
+    "http" | "ws" => 80
+    "https" | "wss" => 443
+    else => none
+  }
+}
