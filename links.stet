@@ -55,6 +55,8 @@ pub data Parameter { name: [u8], value: [u8]? }
 // Reads an absolute URL, such as the address of a page.
 export fn parse(address: [u8]) -> Url fails Problem {
   claim terminates
+  claim succeeds == rfc.is_readable_address(address)
+  claim if succeeds { result.meaning() == rfc.address(address) }
   claim every url: Url {
     if address == url.spelled() { succeeds and result == url }
   } by {
@@ -71,6 +73,11 @@ export fn normalize(address: [u8]) -> List<u8> fails Problem { parse(address).te
 // Returns where a link on this page leads (section 5.2.2).
 export fn Url.resolve(self, link: [u8]) -> Url fails Problem {
   claim terminates
+  claim succeeds == rfc.is_readable_link(link)
+  claim if succeeds {
+    result.meaning() == rfc.resolve(@meaning(), rfc.reference(link))
+  }
+
   claim every url: Url {
     if link == url.spelled() { succeeds and result == url }
   } by {
@@ -247,6 +254,17 @@ fn add_component(edit out: List<u8>, delimiter: u8, component: List<u8>?) {
   if component is some(text) {
     out.push(delimiter)
     out.extend(text)
+  }
+}
+
+// What the URL means, for claims.
+spec fn Url.meaning(self) -> rfc.Meaning {
+  rfc.Meaning {
+    scheme: @scheme,
+    server: reference.optional_server(@authority),
+    path: rfc.meaning(@path, :path),
+    query: rfc.optional_meaning(@query, :query),
+    fragment: rfc.optional_meaning(@fragment, :fragment),
   }
 }
 

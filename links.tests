@@ -120,7 +120,21 @@ test resolved {
   "http://h/a/", "%2F%2Fother"   => "http://h/a/%2F%2Fother"
   "a:/b", "..//other"            => "a:/.//other"
   "a:/.//b/c", "d"               => "a:/.//b/d"
+  "mailto:ann@h?q", "bo@h"       => "mailto:bo@h"
+  "a:b/c?q", "d"                 => "a:b/d"
+  "a:b/c?q", "/d"                => "a:/d"
+  "a:b/c?q", "//h"               => "a://h/"
+  "a:", "%2e/../"                => "a:"
+  "a:?q", "b"                    => "a:b"
   "mailto:ann@h", "?subject=hi"  => "mailto:ann@h?subject=hi"
+}
+
+test "on any kind of page, a link with no path keeps the query unless it has its own" {
+  page = each("http://h/a", "http://ann@h:81/", "file:///a", "mailto:ann@h", "a:", "a:/.//b")
+  expect resolved("{page}?subject=hi#old", "") == "{page}?subject=hi"
+  expect resolved("{page}?subject=hi#old", "#f") == "{page}?subject=hi#f"
+  expect resolved("{page}?subject=hi#old", "?") == "{page}?"
+  expect resolved("{page}?subject=hi#old", "?q#f") == "{page}?q#f"
 }
 
 test "a backslash is escaped from the query on" {

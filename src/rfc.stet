@@ -271,6 +271,54 @@ pub spec fn folder(path: [Int]) -> [Int] {
 
 // Where a link leads (sections 5.2.2 and 6.2.3).
 
+// What an absolute address means.
+pub spec fn address(text: [u8]) -> Meaning {
+  link = reference(text)
+  without_defaults(Meaning { ..link, path: remove_dot_segments(link.path) })
+}
+
+pub spec fn is_readable_address(text: [u8]) -> Bool {
+  is_readable_link(text) and split(text).scheme is not none
+}
+
+// The strict form of section 5.2.2. The base is what an address means, so if it has a server its
+// path isn't empty, and section 5.2.3 needs no case for that.
+pub spec fn resolve(base: Meaning, link: Meaning) -> Meaning {
+  var target = link
+  if link.scheme is not none {
+    target.path = remove_dot_segments(link.path)
+  } else {
+    target.scheme = base.scheme
+    if link.server is not none {
+      target.path = remove_dot_segments(link.path)
+    } else {
+      target.server = base.server
+      if link.path.size == 0 {
+        target.path = base.path
+        if link.query is none { target.query = base.query }
+      } else if link.path[0] == slash {
+        target.path = remove_dot_segments(link.path)
+      } else {
+        target.path = remove_dot_segments(folder(base.path) + link.path)
+      }
+    }
+  }
+
+  without_defaults(target)
+}
+
+// After a host, the scheme's default port means the same as none, and an empty path the same as
+// `/`.
+pub spec fn without_defaults(url: Meaning) -> Meaning {
+  named = url.server else return url
+  is_default = named.port == default_port(url.scheme else [])
+  Meaning {
+    ..url,
+    server: Server { ..named, port: if is_default { none } else { named.port } },
+    path: if url.path.size == 0 { [slash] } else { url.path },
+  }
+}
+
 pub spec fn default_port(scheme: [u8]) -> Int? {
   match scheme {
     "ftp" => 21

@@ -100,6 +100,42 @@ test "another resolver reaches the same URL" (base: List<Piece>, link: List<Piec
   }
 }
 
+// Each kind of page: with and without a user, a port, a host, a root and a path.
+table Page   | text: Str {
+  site       | "s://h/"
+  account    | "s://ann@h:81/a/b"
+  empty_host | "s:///a/"
+  rooted     | "s:/a/b"
+  rootless   | "s:a/b"
+  mailbox    | "s:ann@h"
+  bare       | "s:"
+}
+
+// `url` takes `%2e` for a dot only in a path that begins with a slash, while section 2.3 has no
+// such exception. So it's given dot segments unescaped.
+fn with_plain_dots(link: Str) -> Text {
+  end = link.find_in(ascii_set("?#")) else link.size
+  segments = link[..end].split('/').map(segment => {
+    plain = segment.replace("%2e", ".")
+    if plain == "." or plain == ".." { plain } else { "{segment}" }
+  })
+
+  segments.join("/") + link[end..]
+}
+
+// `url` refuses more than this library does, so it only resolves here. What's refused is proved.
+test "another resolver reaches the same URL from any kind of page" (
+  start: Page,
+  base: List<Piece>,
+  link: List<Piece>,
+) {
+  page = links.parse(start.text + joined(base) + each("", "?q")) catch _ { return }
+  ours = page.resolve(joined(link)) catch _ { return }
+  theirs =
+    other.resolve_as_written(ascii(page.text()), with_plain_dots(joined(link).trim())) else return
+  expect ascii(ours.text()) == ascii(links.normalize(theirs))
+}
+
 test "a written link resolves to its target" (
   start: Start,
   shared: List<Piece>,
