@@ -68,7 +68,14 @@ export fn parse(address: [u8]) -> Url fails Problem {
 }
 
 // Returns the normal form of an absolute URL.
-export fn normalize(address: [u8]) -> List<u8> fails Problem { parse(address).text() }
+export fn normalize(address: [u8]) -> List<u8> fails Problem {
+  claim succeeds == rfc.is_readable_address(address)
+
+  // No escape is decoded, and nothing else is changed, if that would change the meaning.
+  claim if succeeds { rfc.address(result) == rfc.address(address) }
+
+  parse(address).text()
+}
 
 // Returns where a link on this page leads (section 5.2.2).
 export fn Url.resolve(self, link: [u8]) -> Url fails Problem {
@@ -175,6 +182,7 @@ fn default_port(scheme: [u8]) -> u16? {
 export fn Url.text(self) -> List<u8> {
   claim terminates
   claim result == @spelled()
+  claim rfc.address(result) == @meaning() by { spells_its_meaning(self) }
 
   var out = @page()
   add_component(edit out, '#', @fragment)
@@ -183,6 +191,8 @@ export fn Url.text(self) -> List<u8> {
 
 // Returns the normal form without its fragment. Links to the same page give the same text.
 export fn Url.page(self) -> List<u8> {
+  claim result + reference.delimited('#', @fragment) == @spelled()
+
   var out = copy @scheme
   out.push(':')
   @add_hierarchy(edit out)

@@ -37,6 +37,16 @@ test "removing dot segments never makes a host out of a path" {
   expect normal(each("a:/.//evil", "a:/b/..//evil", "a:b/..//evil")) == "a:/.//evil"
 }
 
+test "an escaped delimiter stays distinct from the delimiter, in every component" {
+  (before, after) =
+    each(("s://", "@h/"), ("s://h", "/"), ("s://h/", ""), ("s://h/?", ""), ("s://h/#", ""))
+  for byte in ":/?#[]@!$&'()*+,;=%".bytes {
+    address = before + "%{byte.hex(2)}".upper_ascii() + after
+    expect normal(address.lower_ascii()) == address
+    expect resolved("s://other/a?q", address[2..]) == address
+  }
+}
+
 test "bytes that aren't UTF-8 are escaped" {
   expect normal(concat(["http://h/caf", [0xe9]])) == "http://h/caf%E9"
 }

@@ -20,3 +20,23 @@ proof fn reads_back(url: Url, text: [u8]) {
 
   paths.without_authority_reads_back(url.path)
 }
+
+// Read afresh by the RFC's rules, a Url's normal form means what the Url does.
+proof fn spells_its_meaning(url: Url) {
+  require url.spelled().size <= 1 << 48
+
+  claim rfc.address(url.spelled()) == url.meaning()
+
+  written = Reference {
+    scheme: url.scheme,
+    authority: url.authority,
+    path: url.spelled_path(),
+    query: url.query,
+    fragment: url.fragment,
+  }
+
+  paths.without_authority_reads_back(url.path)
+  prove written.spelled() == url.spelled()
+  reference.spells_its_meaning(written)
+  paths.steps_keep_meaning(written.path, [])
+}

@@ -235,3 +235,14 @@ proof fn splits_back(authority: Authority) {
 
   if authority.is_normal() { host_characters(authority.host) }
 }
+
+pub proof fn spells_its_meaning(authority: Authority) {
+  require authority.is_normal()
+
+  claim rfc.server(authority.spelled()) == authority.meaning()
+
+  splits_back(authority)
+  written = rfc.split_server(authority.spelled())
+  prove written.userinfo == authority.userinfo
+  prove written.host == authority.host and written.port == spelled_port(authority.port)
+}

@@ -162,3 +162,20 @@ proof fn splits_back(written: Reference) {
   prove every byte in page { '!' <= byte <= '~' and byte != '#' }
   prove text == page + delimited('#', written.fragment)
 }
+
+pub proof fn spells_its_meaning(written: Reference) {
+  require written.is_normal(), written.scheme is not none
+
+  claim rfc.reference(written.spelled()) == written.meaning()
+
+  splits_back(written)
+  scheme = written.scheme else []
+  location = scheme + ":" + (spelled_authority(written.authority) + written.path)
+  prove location.cut(':').0 == scheme
+  prove rfc.split(written.spelled()).scheme == scheme
+  prove rfc.split(written.spelled()).path == written.path
+  if written.authority is some(server) {
+    prove rfc.split(written.spelled()).server == server.spelled()
+    authority.spells_its_meaning(server)
+  }
+}

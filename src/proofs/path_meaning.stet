@@ -1,7 +1,7 @@
 part of paths
 
 // Removing dot segments from a tidy path's text does the same as removing them from its meaning.
-proof fn steps_keep_meaning(input: [u8], output: [u8]) {
+pub proof fn steps_keep_meaning(input: [u8], output: [u8]) {
   require is_tidy(input, :path), is_tidy(output, :path)
   decreases input.size
 
