@@ -295,3 +295,23 @@ spec fn Url.spelled_path(self) -> [u8] {
 pub proof fn normalizing_twice_changes_nothing(address: [u8]) {
   claim if normalize(address) returns once { normalize(once) == once }
 }
+
+pub proof fn normal_forms_match_just_when_meanings_do(a: [u8], b: [u8]) {
+  claim if normalize(a) returns first and normalize(b) returns second {
+    (first == second) == (rfc.address(a) == rfc.address(b))
+  }
+
+  if parse(a) returns first and parse(b) returns second { has_one_spelling(first, second) }
+}
+
+// So the checker never visits a page twice under two spellings, nor takes two pages for one.
+pub proof fn pages_match_just_when_meanings_do(a: Url, b: Url) {
+  spec first = Url { ..a, fragment: none }
+  spec second = Url { ..b, fragment: none }
+
+  claim (a.page() == b.page()) == (first.meaning() == second.meaning())
+
+  has_one_spelling(first, second)
+  if first.spelled().size <= 1 << 48 { spells_its_meaning(first) }
+  if second.spelled().size <= 1 << 48 { spells_its_meaning(second) }
+}

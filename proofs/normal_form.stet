@@ -40,3 +40,14 @@ proof fn spells_its_meaning(url: Url) {
   reference.spells_its_meaning(written)
   paths.steps_keep_meaning(written.path, [])
 }
+
+proof fn has_one_spelling(a: Url, b: Url) {
+  claim if a.meaning() == b.meaning() { a == b }
+
+  escapes.has_one_spelling(a.path, b.path, :path)
+  escapes.has_one_spelling(a.query else [], b.query else [], :query)
+  escapes.has_one_spelling(a.fragment else [], b.fragment else [], :fragment)
+  if a.authority is some(first) and b.authority is some(second) {
+    authority.has_one_spelling(first, second)
+  }
+}

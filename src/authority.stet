@@ -246,3 +246,16 @@ pub proof fn spells_its_meaning(authority: Authority) {
   prove written.userinfo == authority.userinfo
   prove written.host == authority.host and written.port == spelled_port(authority.port)
 }
+
+pub proof fn has_one_spelling(a: Authority, b: Authority) {
+  require a.is_normal(), b.is_normal()
+
+  claim if a.meaning() == b.meaning() { a == b }
+
+  escapes.has_one_spelling(a.userinfo else [], b.userinfo else [], :userinfo)
+  if not a.host.starts_with("[") and not b.host.starts_with("[") {
+    escapes.has_one_spelling(a.host, b.host, :host)
+  }
+
+  prove if rfc.host(a.host) == rfc.host(b.host) { a.host == b.host }
+}

@@ -172,3 +172,20 @@ pub proof fn tidy_texts_join(a: [u8], b: [u8], component: Component) {
     tidy_texts_join(a[step..], b, component)
   }
 }
+
+pub proof fn has_one_spelling(a: [u8], b: [u8], component: Component) {
+  require is_tidy(a, component), is_tidy(b, component)
+  decreases a.size
+
+  claim if meaning(a, component) == meaning(b, component) { a == b }
+
+  if a.size > 0 and b.size > 0 and meaning(a, component) == meaning(b, component) {
+    step = if a[0] == '%' { 3 } else { 1 }
+    prove meaning(a, component)[0] == meaning(b, component)[0]
+    prove a[0] == b[0]
+    prove a[..step] == b[..step]
+    prove meaning(a[step..], component) == meaning(a, component)[1..]
+    prove meaning(b[step..], component) == meaning(b, component)[1..]
+    has_one_spelling(a[step..], b[step..], component)
+  }
+}
