@@ -203,6 +203,18 @@ export fn Url.page(self) -> List<u8> {
 // Returns the components.
 export fn Url.parts(self) -> Parts {
   claim terminates
+  claim result.scheme == @scheme and result.path == @path
+  claim result.query == @query and result.fragment == @fragment
+  claim if @authority is some(server) {
+    result.userinfo == server.userinfo
+      and authority.port_number(result.port)
+        == (authority.port_number(server.port) else rfc.default_port(@scheme))
+      and result.host is some(host)
+      and host.text == server.host
+      and host.kind.describes(host.text)
+  } else {
+    result.userinfo is none and result.host is none and result.port is none
+  }
 
   var parts = Parts {
     scheme: @scheme,
@@ -227,6 +239,11 @@ export fn Url.parts(self) -> Parts {
 // empty one.
 export fn Url.segments(self) -> List<[u8]> {
   claim terminates
+  claim result.is_empty() == @path.is_empty()
+
+  // Nothing of the path is lost, and it's cut at every slash and nowhere else.
+  claim (if @path.starts_with("/") { "/" } else { "" }) + result.join("/") == @path
+  claim every segment in result { not segment.has('/') }
 
   if @path.is_empty() { return [] }
   (@path.strip_prefix("/") else @path[..]).split('/').list()
@@ -236,6 +253,11 @@ export fn Url.segments(self) -> List<[u8]> {
 // into the Url.
 export fn Url.parameters(self) -> List<Parameter> {
   claim terminates
+
+  // Nothing of the query is lost but `&` signs, and a name ends at its first `=`.
+  claim result.map(parameter => parameter.spelled())
+    == (@query else []).parts('&').filter(pair => pair.size > 0)
+  claim every parameter in result { not parameter.name.has('=') }
 
   var parameters = List<Parameter>()
   if @query is some(query) {
@@ -290,6 +312,10 @@ spec fn Url.spelled(self) -> [u8] {
 
 spec fn Url.spelled_path(self) -> [u8] {
   if @authority is none { paths.without_authority(@path) } else { @path }
+}
+
+spec fn Parameter.spelled(self) -> [u8] {
+  if @value is some(value) { @name + "=" + value } else { @name }
 }
 
 pub proof fn normalizing_twice_changes_nothing(address: [u8]) {

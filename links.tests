@@ -282,10 +282,14 @@ fn segments(address: Str) -> List<Text> {
 }
 
 test segments {
-  "http://h/a%2fb//c/" => ["a%2Fb", "", "c", ""]
-  "http://h"           => [""]
-  "a:b/c"              => ["b", "c"]
-  "a:"                 => []
+  "http://h/a%2fb//c/"   => ["a%2Fb", "", "c", ""]
+  "http://h"             => [""]
+  "a:b/c"                => ["b", "c"]
+  "a:"                   => []
+  "a:/.//b"              => ["", "b"]
+  "http://h//"           => ["", ""]
+  "http://h/a;b=1/c:d@e" => ["a;b=1", "c:d@e"]
+  "http://h/a?b/c#d/e"   => ["a"]
 }
 
 test "a query is split only at delimiters that aren't escaped" {
@@ -296,4 +300,10 @@ test "a query is split only at delimiters that aren't escaped" {
     Parameter { name: "", value: "" },
   ]
   expect parse(each("a:", "a:?")).parameters().is_empty()
+}
+
+test "only & ends a parameter" {
+  expect parse("http://h/?next=/a?b=1&c=2").parameters()
+    == [Parameter { name: "next", value: "/a?b=1" }, Parameter { name: "c", value: "2" }]
+  expect parse("a:??x;y=1;z=+,#f&g").parameters() == [Parameter { name: "?x;y", value: "1;z=+," }]
 }

@@ -101,6 +101,8 @@ pub fn Authority.write(self, edit out: List<u8>) {
 
 // Only four decimal numbers with no leading zeros make an IPv4 address, so `127.1` is a name.
 pub fn Authority.host_kind(self) -> HostKind {
+  claim if @is_normal() { result.describes(@host) }
+
   is_bracketed = @host.starts_with("[") and @host.ends_with("]")
   match addr.parse(if is_bracketed { @host[1..@host.size - 1] } else { @host[..] }) {
     some(:v4(address)) => :ipv4(address.be_bytes())
@@ -115,6 +117,15 @@ pub fn Authority.host_kind(self) -> HostKind {
 }
 
 // The rest of this file is only for the proofs.
+
+pub spec fn HostKind.describes(self, host: [u8]) -> Bool {
+  match self {
+    :name => rfc.host(host) is :name(_) and addr.parse_spec(host) is none
+    :ipv4(bytes) => addr.parse_spec(host) is some(address) and bytes[..] == addr.bytes_of(address)
+    :ipv6(bytes) => rfc.host(host) is :ipv6(address) and bytes[..] == addr.bytes_of(address)
+    :future_address => rfc.host(host) is :future_address(_)
+  }
+}
 
 pub spec fn Authority.meaning(self) -> rfc.Server {
   rfc.Server {

@@ -175,3 +175,42 @@ test "equivalent spellings have one normal form" (path: List<(Piece, Respelling)
   if path.any(((piece, _)) => piece is :percent) { return }
   expect links.normalize(respelled + "z") == links.normalize(plain + "z")
 }
+
+// Pieces that are in normal form, and that end no parameter or segment.
+table Word          | text: Str {
+  letter            | "a"
+  colon             | ":"
+  semicolon         | ";"
+  plus              | "+"
+  escaped_slash     | "%2F"
+  escaped_ampersand | "%26"
+  escaped_equals    | "%3D"
+}
+
+fn spelled(words: [Word]) -> Text { words.map(word => word.text).join("") }
+
+test "the segments that a path was made of are given back" (
+  first: List<Word>,
+  rest: List<List<Word>>,
+) {
+  segments = [spelled(first)] + rest.map(words => spelled(words))
+  url = links.parse("http://h/" + segments.join("/") + each("", "?a/b", "#a/b"))
+  expect url.segments().map(segment => ascii(segment)) == segments
+}
+
+test "the parameters that a query was made of are given back" (
+  pairs: List<(List<Word>, List<Word>?)>,
+) {
+  inside = each("", "?", "/", "=")
+  var written = List<Text>(), expected = List<(Text, Text?)>()
+  for (name_words, value_words) in pairs {
+    name = spelled(name_words)
+    value = value_words.map(words => spelled(words) + inside + spelled(words))
+    written.push(if value is some(text) { "{name}={text}" } else { name })
+    if not name.is_empty() or value is not none { expected.push((name, value)) }
+  }
+
+  url = links.parse("http://h/a&b?" + written.join("&") + each("", "#a&b"))
+  expect url.parameters().map(found => (ascii(found.name), found.value.map(text => ascii(text))))
+    == expected
+}
