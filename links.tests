@@ -166,10 +166,17 @@ test link {
   "http://h/docs/a/b", "http://h/docs/"       => "../"
   "http://h/docs/a", "http://h/docs/"         => "./"
   "http://h/a/b/c/d", "http://h/e"            => "/e"
+  "http://h/a/b/c", "http://h/a/x"            => "../x"
+  "http://h/a/b/c", "http://h/a/"             => "../"
+  "http://h/a", "http://h/"                   => "/"
   "http://h/docs/a", "http://h/docs/b:c"      => "./b:c"
   "http://h/docs/a", "http://h/docs//b"       => ".//b"
   "http://h/a/b/c", "http://h//d"             => "/.//d"
   "http://h/a?q#f", "http://h/a?q"            => ""
+  "http://h/a?", "http://h/a?"                => ""
+  "http://h/a", "http://h/a?"                 => "?"
+  "http://h/a#f", "http://h/a#f"              => "#f"
+  "mailto:ann@h?q", "mailto:ann@h?q"          => ""
   "http://h/a?q", "http://h/a?q#f"            => "#f"
   "http://h/a?q", "http://h/a?r"              => "?r"
   "http://h/a?q", "http://h/a#f"              => "a#f"
