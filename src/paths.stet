@@ -1,6 +1,6 @@
 // Removes a path's dot segments, and joins paths (RFC 3986, section 5.2).
 
-part proofs/path_meaning
+part proofs/path_meaning, proofs/climbing
 
 import ./escapes { is_tidy }
 import ./rfc
@@ -61,6 +61,7 @@ pub fn folder(path: [u8]) -> [u8] {
 
 // Returns the path that `link` names from the page at `base` (sections 5.2.2 and 5.2.3).
 pub fn resolve(base: [u8], link: [u8]) -> List<u8> {
+  claim result == destination(base, link)
   claim has_no_dot_segments(result)
   claim if is_tidy(base, :path) and is_tidy(link, :path) { is_tidy(result, :path) }
   claim if base.starts_with("/") { result.starts_with("/") }
@@ -81,9 +82,13 @@ pub fn resolve(base: [u8], link: [u8]) -> List<u8> {
   remove_dot_segments(concat([folder(base), link]))
 }
 
-// Returns a short path that leads from the page at `base` to `target`. Both begin with a slash, and
-// have no dot segments.
+// Returns a short path that leads from the page at `base` to `target`.
 pub fn relative(base: [u8], target: [u8]) -> List<u8> {
+  proved require is_normal_from_root(base) and is_normal_from_root(target)
+
+  claim is_tidy(result, :path) and is_read_as_path(result)
+  claim destination(base, result) == target
+
   shared = folder(base.common_prefix(target)).size
   levels = base[shared..].count(byte => byte == '/')
   rest = target[shared..]
@@ -92,6 +97,8 @@ pub fn relative(base: [u8], target: [u8]) -> List<u8> {
   first = rest.cut('/').0
   needs_dot = levels == 0 and (first.is_empty() or first.has(':'))
   climb = if needs_dot { "./" } else { "../".repeat(levels) }
+  proof climbing_arrives(base, target, shared, climb)
+  proof without_authority_reads_back(target)
 
   var from_root = List<u8>()
   add_without_authority(edit from_root, target)
@@ -109,6 +116,21 @@ pub fn add_without_authority(edit out: List<u8>, path: [u8]) {
 // The rest of this file is only for the proofs.
 
 pub spec fn meaning(path: [u8]) -> [Int] { rfc.meaning(path, :path) }
+
+pub spec fn is_normal_from_root(path: [u8]) -> Bool {
+  path.starts_with("/") and is_tidy(path, :path) and has_no_dot_segments(path)
+}
+
+// Whether a link that begins with this can't be taken to name a scheme, a host or the page itself.
+pub spec fn is_read_as_path(link: [u8]) -> Bool {
+  link.size > 0 and not link.starts_with("//") and not link.cut('/').0.has(':')
+}
+
+// Where the link leads from the page at `base`.
+pub spec fn destination(base: [u8], link: [u8]) -> [u8] {
+  start = if link.starts_with("/") { [] } else { base[..(base.find_last('/') else -1) + 1] }
+  after_rfc_steps(start + link, [])
+}
 
 pub spec fn has_no_dot_segments(path: [u8]) -> Bool {
   every at in 0..path.size {
