@@ -3,7 +3,7 @@
 // Text goes in and out as bytes, since a link from a page needn't be valid UTF-8. What comes out
 // is always printable ASCII.
 
-part proofs/normal_form
+part proofs/normal_form, proofs/written_links
 
 // A panic would abort the caller's whole process.
 must not panic
@@ -112,19 +112,41 @@ export fn Url.link_to(self, target: Url) -> List<u8> {
   claim terminates
   claim if @resolve(result) returns reached { reached == target }
   claim @resolve(result) never fails _
+  claim result.is_empty() == (target == Url { ..self, fragment: none })
 
-  // This check is what the claims rest on, so `propose_link` is free to change.
+  // Only what the page would supply is left out, and all of that is.
+  claim result
+    == if @scheme != target.scheme {
+      target.spelled()
+    } else if @authority != target.authority {
+      if target.authority is none { target.spelled() } else { target.spelled()[@scheme.size + 1..] }
+    } else if @path == target.path and @query == target.query {
+      reference.delimited('#', target.fragment)
+    } else if @path == target.path and target.query is not none {
+      target.spelled_ending()
+    } else if @path.starts_with("/") and target.path.starts_with("/") {
+      paths.relative(@path, target.path) + target.spelled_ending()
+    } else {
+      target.spelled()
+    }
+
+  // A wrong proposal would make the link long, but never send it elsewhere.
   if @propose_link(target) is some(link) and @leads_to(link, target) { return link }
   target.text()
 }
 
 fn Url.leads_to(self, link: [u8], target: Url) -> Bool {
+  claim if @is_link_to(link, target) { result }
+
   reached = @resolve(link) catch _ { return false }
+  proof has_one_spelling(reached, target)
   reached == target
 }
 
 // Leaves out as many of the target's leading components as this page would supply.
 fn Url.propose_link(self, target: Url) -> List<u8>? {
+  claim if result is some(link) { @is_link_to(link, target) }
+
   if @scheme != target.scheme { return none }
 
   var link = List<u8>()
@@ -137,8 +159,11 @@ fn Url.propose_link(self, target: Url) -> List<u8>? {
     link = paths.relative(@path, target.path)
   }
 
+  spec start = link
+
   if not link.is_empty() or @query != target.query { add_component(edit link, '?', target.query) }
   add_component(edit link, '#', target.fragment)
+  proof proposal_arrives(self, target, start, link)
   link
 }
 
@@ -300,6 +325,11 @@ spec fn Url.meaning(self) -> rfc.Meaning {
   }
 }
 
+// Whether the RFC's rules take the link from this page to the target.
+spec fn Url.is_link_to(self, link: [u8], target: Url) -> Bool {
+  rfc.is_readable_link(link) and rfc.resolve(@meaning(), rfc.reference(link)) == target.meaning()
+}
+
 // The normal form, for claims.
 spec fn Url.spelled(self) -> [u8] {
   @scheme
@@ -308,6 +338,10 @@ spec fn Url.spelled(self) -> [u8] {
     + @spelled_path()
     + reference.delimited('?', @query)
     + reference.delimited('#', @fragment)
+}
+
+spec fn Url.spelled_ending(self) -> [u8] {
+  reference.delimited('?', @query) + reference.delimited('#', @fragment)
 }
 
 spec fn Url.spelled_path(self) -> [u8] {

@@ -250,12 +250,15 @@ proof fn splits_back(authority: Authority) {
 pub proof fn spells_its_meaning(authority: Authority) {
   require authority.is_normal()
 
+  claim rfc.is_readable_server(authority.spelled())
   claim rfc.server(authority.spelled()) == authority.meaning()
 
   splits_back(authority)
   written = rfc.split_server(authority.spelled())
   prove written.userinfo == authority.userinfo
   prove written.host == authority.host and written.port == spelled_port(authority.port)
+  escapes.tidy_is_readable(authority.userinfo else [], :userinfo)
+  escapes.tidy_is_readable(authority.host, :host)
 }
 
 pub proof fn has_one_spelling(a: Authority, b: Authority) {

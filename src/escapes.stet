@@ -173,6 +173,10 @@ pub proof fn tidy_texts_join(a: [u8], b: [u8], component: Component) {
   }
 }
 
+pub proof fn tidy_is_readable(text: [u8], component: Component) {
+  claim if is_tidy(text, component) { rfc.is_readable(text, component) }
+}
+
 pub proof fn has_one_spelling(a: [u8], b: [u8], component: Component) {
   require is_tidy(a, component), is_tidy(b, component)
   decreases a.size

@@ -74,8 +74,7 @@ pub fn resolve(base: [u8], link: [u8]) -> List<u8> {
       }
     )
   } by {
-    last_slash_is_kept(base)
-    escapes.tidy_texts_join(folder(base), link, :path)
+    destination_keeps_meaning(base, link)
   }
 
   if link.starts_with("/") { return remove_dot_segments(link) }
@@ -179,6 +178,7 @@ pub proof fn without_authority_reads_back(path: [u8]) {
 
   claim is_tidy(without_authority(path), :path)
   claim after_rfc_steps(without_authority(path), []) == path
+  claim after_rfc_steps(path, []) == path
 
   steps_only_move(path, [])
 }

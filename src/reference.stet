@@ -27,11 +27,11 @@ pub fn parse(link: [u8]) -> Reference fails Problem {
   }
 
   claim every written: Reference {
-    if written.is_normal() and written.scheme is not none and link == written.spelled() {
+    if written.is_normal() and written.is_unambiguous() and link == written.spelled() {
       succeeds and result == written
     }
   } by {
-    if written.is_normal() and written.scheme is not none { splits_back(written) }
+    if written.is_normal() and written.is_unambiguous() { splits_back(written) }
   }
 
   (page, fragment) = link.trim().cut('#')
@@ -106,6 +106,11 @@ pub spec fn Reference.is_normal(self) -> Bool {
     and is_absent_or_tidy(@fragment, :fragment)
 }
 
+// Whether the path couldn't be taken to begin with a scheme (section 4.2).
+pub spec fn Reference.is_unambiguous(self) -> Bool {
+  @scheme is not none or not @path.cut('/').0.has(':')
+}
+
 pub spec fn is_normal_scheme(scheme: [u8]) -> Bool {
   scheme.size > 0
     and scheme[0] is 'a'..='z'
@@ -134,19 +139,23 @@ pub spec fn delimited(delimiter: u8, text: List<u8>?) -> [u8] {
 }
 
 proof fn splits_back(written: Reference) {
-  require written.is_normal(), written.scheme is not none
+  require written.is_normal(), written.is_unambiguous()
 
   spec scheme = written.scheme else []
   spec hierarchy = spelled_authority(written.authority) + written.path
-  spec location = scheme + ":" + hierarchy
+  spec location = if written.scheme is none { hierarchy } else { scheme + ":" + hierarchy }
   spec page = location + delimited('?', written.query)
   spec text = written.spelled()
 
   claim text.trim() == text
   claim text.cut('#').0 == page and text.cut('#').1 == written.fragment
   claim page.cut('?').0 == location and page.cut('?').1 == written.query
-  claim location.skip(0, scheme_characters) == scheme.size
-  claim location[scheme.size + 1..] == hierarchy
+  claim if written.scheme is none {
+    not (location.has(':') and rfc.is_scheme(location.cut(':').0))
+  } else {
+    location.cut(':').0 == scheme and location.cut(':').1 == hierarchy
+  }
+
   claim if written.authority is some(server) {
     end = 2 + server.spelled().size
     hierarchy.starts_with("//")
@@ -164,18 +173,22 @@ proof fn splits_back(written: Reference) {
 }
 
 pub proof fn spells_its_meaning(written: Reference) {
-  require written.is_normal(), written.scheme is not none
+  require written.is_normal(), written.is_unambiguous()
 
+  claim rfc.is_readable_link(written.spelled())
   claim rfc.reference(written.spelled()) == written.meaning()
 
   splits_back(written)
-  scheme = written.scheme else []
-  location = scheme + ":" + (spelled_authority(written.authority) + written.path)
-  prove location.cut(':').0 == scheme
-  prove rfc.split(written.spelled()).scheme == scheme
-  prove rfc.split(written.spelled()).path == written.path
+  found = rfc.split(written.spelled())
+  prove found.scheme == written.scheme
+  prove found.path == written.path
+  prove found.query == written.query and found.fragment == written.fragment
+  prove (found.server is none) == (written.authority is none)
+  escapes.tidy_is_readable(written.path, :path)
+  escapes.tidy_is_readable(written.query else [], :query)
+  escapes.tidy_is_readable(written.fragment else [], :fragment)
   if written.authority is some(server) {
-    prove rfc.split(written.spelled()).server == server.spelled()
+    prove found.server == server.spelled()
     authority.spells_its_meaning(server)
   }
 }

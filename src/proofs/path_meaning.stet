@@ -133,3 +133,23 @@ proof fn slashes_are_kept(path: [u8]) {
     slashes_are_kept(path[if path[0] == '%' { 3 } else { 1 }..])
   }
 }
+
+pub proof fn destination_keeps_meaning(base: [u8], link: [u8]) {
+  require is_tidy(base, :path), is_tidy(link, :path)
+
+  claim (link.size == 0) == (meaning(link).size == 0)
+  claim meaning(destination(base, link)) == rfc.remove_dot_segments(
+    if rfc.begins(meaning(link), [rfc.slash]) {
+      meaning(link)
+    } else {
+      rfc.folder(meaning(base)) + meaning(link)
+    }
+  )
+
+  start = base[..(base.find_last('/') else -1) + 1]
+  first_byte_is_kept(link)
+  last_slash_is_kept(base)
+  escapes.tidy_texts_join(start, link, :path)
+  steps_keep_meaning(link, [])
+  steps_keep_meaning(start + link, [])
+}

@@ -1,0 +1,39 @@
+part of links
+
+// Each link that `propose_link` writes leads to the target. `start` is what's before its query.
+proof fn proposal_arrives(page: Url, target: Url, start: List<u8>, link: [u8]) {
+  spec query = if start.size == 0 and page.query == target.query { none } else { target.query }
+
+  require page.scheme == target.scheme
+  require link
+    == start + reference.delimited('?', query) + reference.delimited('#', target.fragment)
+  require if page.authority != target.authority {
+    target.authority is not none
+      and start == reference.spelled_authority(target.authority) + target.path
+  } else if start.size == 0 {
+    page.path == target.path and (page.query is none or target.query is not none)
+  } else {
+    escapes.is_tidy(start, :path)
+      and paths.is_read_as_path(start)
+      and paths.destination(page.path, start) == target.path
+  }
+
+  claim page.is_link_to(link, target)
+
+  has_server = page.authority != target.authority
+  written = Reference {
+    scheme: none,
+    authority: if has_server { target.authority } else { none },
+    path: if has_server { target.path } else { start },
+    query,
+    fragment: target.fragment,
+  }
+
+  prove written.spelled() == link
+  reference.spells_its_meaning(written)
+  paths.destination_keeps_meaning(page.path, written.path)
+  paths.without_authority_reads_back(target.path)
+  prove if has_server { paths.destination(page.path, written.path) == target.path }
+  prove rfc.without_defaults(target.meaning()) == target.meaning()
+  prove rfc.resolve(page.meaning(), written.meaning()) == target.meaning() by { cases has_server }
+}
