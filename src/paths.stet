@@ -1,6 +1,6 @@
 // Removes a path's dot segments, and joins paths (RFC 3986, section 5.2).
 
-part proofs/path_meaning, proofs/climbing
+part proofs/path_meaning, proofs/climbing, proofs/shortest
 
 import ./escapes { is_tidy }
 import ./rfc
@@ -87,6 +87,19 @@ pub fn relative(base: [u8], target: [u8]) -> List<u8> {
 
   claim is_tidy(result, :path) and is_read_as_path(result)
   claim destination(base, result) == target
+  claim not ends_in_dot_segment(result)
+
+  // No other path is shorter, and one from the root doesn't win a tie.
+  claim every other: List<u8> {
+    if is_read_as_path(other)
+        and not ends_in_dot_segment(other)
+        and destination(base, other) == target {
+      result.size <= other.size
+        and (result.size < other.size or not result.starts_with("/") or other.starts_with("/"))
+    }
+  } by {
+    none_is_shorter(base, target, folder(base.common_prefix(target)).size, other)
+  }
 
   shared = folder(base.common_prefix(target)).size
   levels = base[shared..].count(byte => byte == '/')
@@ -123,6 +136,10 @@ pub spec fn is_normal_from_root(path: [u8]) -> Bool {
 // Whether a link that begins with this can't be taken to name a scheme, a host or the page itself.
 pub spec fn is_read_as_path(link: [u8]) -> Bool {
   link.size > 0 and not link.starts_with("//") and not link.cut('/').0.has(':')
+}
+
+pub spec fn ends_in_dot_segment(path: [u8]) -> Bool {
+  path == "." or path == ".." or path.ends_with("/.") or path.ends_with("/..")
 }
 
 // Where the link leads from the page at `base`.
