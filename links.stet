@@ -69,6 +69,7 @@ export fn parse(address: [u8]) -> Url fails Problem {
 
 // Returns the normal form of an absolute URL.
 export fn normalize(address: [u8]) -> List<u8> fails Problem {
+  claim terminates
   claim succeeds == rfc.is_readable_address(address)
 
   // No escape is decoded, and nothing else is changed, if that would change the meaning.
@@ -216,6 +217,7 @@ export fn Url.text(self) -> List<u8> {
 
 // Returns the normal form without its fragment. Links to the same page give the same text.
 export fn Url.page(self) -> List<u8> {
+  claim terminates
   claim result + reference.delimited('#', @fragment) == @spelled()
 
   var out = copy @scheme

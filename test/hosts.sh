@@ -11,7 +11,7 @@ for program in test_links resolve; do
 done
 cd "$work"
 
-./test_links
+timeout 30 ./test_links
 
 # A bad link is reported, and the ones after it are still resolved.
 status=0

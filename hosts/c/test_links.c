@@ -2,6 +2,7 @@
 #undef NDEBUG
 #include <assert.h>
 #include <pthread.h>
+#include <stdlib.h>
 #include <string.h>
 #include "links.h"
 
@@ -68,6 +69,55 @@ static void test_parts(void) {
   links_drop_Url(&url);
 }
 
+static void test_absent_parts_and_ipv4(void) {
+  links_Url url = ok(links_parse(bytes("mailto:")));
+  links_Parts parts = links_Url_parts(&url);
+  assert(!parts.userinfo.is_some && !parts.host.is_some && !parts.port.is_some);
+  assert(parts.path.size == 0 && !parts.query.is_some && !parts.fragment.is_some);
+  links_drop_Url(&url);
+
+  url = ok(links_parse(bytes("http://192.0.2.7")));
+  parts = links_Url_parts(&url);
+  assert(parts.host.is_some && parts.host.value.kind.kind == links_HostKind_ipv4);
+  assert(memcmp(parts.host.value.kind.ipv4.data, (uint8_t[]){192, 0, 2, 7}, 4) == 0);
+  links_drop_Url(&url);
+}
+
+static char *append(char *end, const char *text, size_t times) {
+  size_t size = strlen(text);
+  for (size_t i = 0; i < times; i++, end += size) memcpy(end, text, size);
+  return end;
+}
+
+// The proofs say that each call ends, but not how soon. A quadratic one would run out of time here.
+static void test_long_page(void) {
+  enum { COUNT = 1000000 };
+  char *address = calloc(8, COUNT);
+  assert(address != NULL);
+  char *end = append(address, "http://h/", 1);
+  end = append(end, "a/", COUNT);
+  end = append(end, "?", 1);
+  append(end, "x=1&", COUNT);
+  links_Url page = ok(links_parse(bytes(address)));
+
+  links_BytesList segments = links_Url_segments(&page);
+  assert(segments.size == COUNT + 1 && equals(segments.data[COUNT - 1], "a"));
+  links_drop_BytesList(&segments);
+
+  links_ParameterList parameters = links_Url_parameters(&page);
+  assert(parameters.size == COUNT && equals(parameters.data[COUNT - 1].name, "x"));
+  links_drop_ParameterList(&parameters);
+
+  char *link = address;
+  strcpy(append(link, "../", COUNT / 4), "b");
+  links_Url target = ok(links_Url_resolve(&page, bytes(link)));
+  expect_and_free(links_Url_link_to(&page, &target), link);
+
+  links_drop_Url(&target);
+  links_drop_Url(&page);
+  free(address);
+}
+
 static void *follow_links(void *page) {
   for (int round = 0; round < 2000; round++) {
     links_Url target = ok(links_Url_resolve(page, bytes("/docs/./b/%63#top")));
@@ -92,5 +142,7 @@ int main(void) {
   test_normal_form();
   test_problems();
   test_parts();
+  test_absent_parts_and_ipv4();
+  test_long_page();
   test_threads_share_a_page();
 }
