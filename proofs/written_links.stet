@@ -33,7 +33,5 @@ proof fn proposal_arrives(page: Url, target: Url, start: List<u8>, link: [u8]) {
   reference.spells_its_meaning(written)
   paths.destination_keeps_meaning(page.path, written.path)
   paths.without_authority_reads_back(target.path)
-  prove if has_server { paths.destination(page.path, written.path) == target.path }
-  prove rfc.without_defaults(target.meaning()) == target.meaning()
-  prove rfc.resolve(page.meaning(), written.meaning()) == target.meaning() by { cases has_server }
+  prove rfc.resolve(page.meaning(), written.meaning()) == target.meaning()
 }

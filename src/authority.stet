@@ -257,8 +257,6 @@ pub proof fn spells_its_meaning(authority: Authority) {
   written = rfc.split_server(authority.spelled())
   prove written.userinfo == authority.userinfo
   prove written.host == authority.host and written.port == spelled_port(authority.port)
-  escapes.tidy_is_readable(authority.userinfo else [], :userinfo)
-  escapes.tidy_is_readable(authority.host, :host)
 }
 
 pub proof fn has_one_spelling(a: Authority, b: Authority) {
@@ -270,6 +268,4 @@ pub proof fn has_one_spelling(a: Authority, b: Authority) {
   if not a.host.starts_with("[") and not b.host.starts_with("[") {
     escapes.has_one_spelling(a.host, b.host, :host)
   }
-
-  prove if rfc.host(a.host) == rfc.host(b.host) { a.host == b.host }
 }

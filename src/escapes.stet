@@ -185,11 +185,7 @@ pub proof fn has_one_spelling(a: [u8], b: [u8], component: Component) {
 
   if a.size > 0 and b.size > 0 and meaning(a, component) == meaning(b, component) {
     step = if a[0] == '%' { 3 } else { 1 }
-    prove meaning(a, component)[0] == meaning(b, component)[0]
     prove a[0] == b[0]
-    prove a[..step] == b[..step]
-    prove meaning(a[step..], component) == meaning(a, component)[1..]
-    prove meaning(b[step..], component) == meaning(b, component)[1..]
     has_one_spelling(a[step..], b[step..], component)
   }
 }

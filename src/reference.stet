@@ -185,8 +185,6 @@ pub proof fn spells_its_meaning(written: Reference) {
   prove found.query == written.query and found.fragment == written.fragment
   prove (found.server is none) == (written.authority is none)
   escapes.tidy_is_readable(written.path, :path)
-  escapes.tidy_is_readable(written.query else [], :query)
-  escapes.tidy_is_readable(written.fragment else [], :fragment)
   if written.authority is some(server) {
     prove found.server == server.spelled()
     authority.spells_its_meaning(server)

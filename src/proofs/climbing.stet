@@ -18,26 +18,20 @@ proof fn climbing_arrives(base: [u8], target: [u8], shared: Int, climb: [u8]) {
   claim is_tidy(climb + rest, :path) and is_read_as_path(climb + rest)
   claim not (climb + rest).starts_with("/") and destination(base, climb + rest) == target
 
+  // The base's folder is `kept`, which the target shares, and then `left`, which the climb undoes.
   last = base.find_last('/') else 0
   kept = base[..shared - 1]
   left = base[shared - 1..last]
   prove base[..last] == kept + left
   prove base[shared - 1..] == left + "/" + base[last + 1..]
-  prove base[shared - 1..] == "/" + base[shared..]
-  prove not base[last + 1..].has('/')
   prove left.count_of('/') == levels
-  prove base[..last + 1] + (climb + rest) == base[..last] + ("/" + climb + rest)
   steps_move_a_folder(base[..last], "/" + climb + rest, [])
   steps_climb(kept, left, rest)
-  prove after_rfc_steps("/" + climb + rest, kept + left) == after_rfc_steps("/" + rest, kept) by {
-    cases climb == "./"
-  }
+  prove after_rfc_steps("/" + climb + rest, kept + left) == after_rfc_steps("/" + rest, kept)
 
   prove "/" + rest == target[shared - 1..]
   steps_only_move("/" + rest, kept)
   climb_characters(levels)
-  splits_at_slash(target, shared - 1)
-  first_byte_is_kept(target[shared - 1..])
   escapes.tidy_texts_join(climb, rest, :path)
   prove if climb.size > 0 {
     (climb + rest).cut('/').0 == "." or (climb + rest).cut('/').0 == ".."
@@ -52,10 +46,7 @@ proof fn climb_characters(levels: Int) {
   claim "../".repeat(levels).size == 3 * levels
   claim if levels > 0 { "../".repeat(levels) == "../" + "../".repeat(levels - 1) }
 
-  if levels > 0 {
-    repeats_join_("../", 1, levels - 1)
-    climb_characters(levels - 1)
-  }
+  if levels > 0 { climb_characters(levels - 1) }
 }
 
 proof fn steps_move_a_folder(path: [u8], rest: [u8], output: [u8]) {
@@ -67,7 +58,6 @@ proof fn steps_move_a_folder(path: [u8], rest: [u8], output: [u8]) {
   if path.size > 0 {
     end = 1 + path[1..].find_or_end('/')
     prove (path + rest)[1..].find_or_end('/') == end - 1
-    prove (path + rest)[end..] == path[end..] + rest and (path + rest)[..end] == path[..end]
     steps_move_a_folder(path[end..], rest, output + path[..end])
   }
 }
@@ -83,8 +73,6 @@ proof fn steps_climb(kept: [u8], left: [u8], rest: [u8]) {
   if left.size > 0 {
     last = left.find_last('/') else 0
     levels = left.count_of('/')
-    prove left == left[..last] + "/" + left[last + 1..]
-    prove not left[last + 1..].has('/')
     prove left[..last].count_of('/') == levels - 1
     climb_characters(levels)
     prove without_last_segment(kept + left) == kept + left[..last]

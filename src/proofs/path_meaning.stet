@@ -19,6 +19,7 @@ pub proof fn steps_keep_meaning(input: [u8], output: [u8]) {
   } else if input.starts_with("/../") {
     steps_keep_meaning(input[3..], without_last_segment(output))
   } else if input == "/.." {
+    // The path ends in the parent folder.
     escapes.tidy_texts_join(without_last_segment(output), "/", :path)
   } else if input != "." and input != ".." {
     end = 1 + input[1..].find_or_end('/')
@@ -53,10 +54,7 @@ proof fn leading_dots_are_kept(path: [u8]) {
   first_byte_is_kept(path)
   if path.size > 0 and path[0] is '.' | '/' {
     first_byte_is_kept(path[1..])
-    if path.size > 1 and path[1] is '.' | '/' {
-      first_byte_is_kept(path[2..])
-      if path.size > 2 and path[2] is '.' | '/' { first_byte_is_kept(path[3..]) }
-    }
+    if path.size > 1 and path[1] is '.' | '/' { first_byte_is_kept(path[2..]) }
   }
 }
 
@@ -83,10 +81,7 @@ proof fn first_segment_is_kept(path: [u8], end: Int) {
     == 1 + (meaning(path)[1..].find(rfc.slash) else meaning(path).size - 1)
 
   splits_at_slash(path, end)
-  first_byte_is_kept(path[..end])
-  first_byte_is_kept(path[end..])
   slashes_are_kept(path[..end])
-  if path[0] == '/' { slashes_are_kept(path[1..end]) }
 }
 
 proof fn last_slash_is_kept(path: [u8]) {
@@ -100,15 +95,10 @@ proof fn last_slash_is_kept(path: [u8]) {
     rfc.folder(meaning(path)).size == 0
   }
 
-  slashes_are_kept(path)
   if path.find_last('/') is some(at) {
     splits_at_slash(path, at)
-    first_byte_is_kept(path[at..])
     slashes_are_kept(path[at + 1..])
     escapes.tidy_texts_join(path[..at], "/", :path)
-    prove meaning(path) == meaning(path[..at]) + [rfc.slash] + meaning(path[at + 1..])
-    prove meaning(path)[meaning(path[..at]).size] == rfc.slash
-    prove path[..at + 1] == path[..at] + "/"
   }
 }
 
@@ -118,9 +108,6 @@ proof fn splits_at_slash(path: [u8], at: Int) {
 
   claim is_tidy(path[..at], :path) and is_tidy(path[at..], :path)
   claim meaning(path) == meaning(path[..at]) + meaning(path[at..])
-
-  escapes.tidy_texts_join(path[..at], path[at..], :path)
-  prove path == path[..at] + path[at..]
 }
 
 proof fn slashes_are_kept(path: [u8]) {

@@ -30,23 +30,16 @@ proof fn none_is_shorter(base: [u8], target: [u8], shared: Int, link: [u8]) {
 
   last = base.find_last('/') else 0
   start = base[..last]
-  prove base[..last + 1] + link == start + ("/" + link)
   steps_move_a_folder(start, "/" + link, [])
   prove after_rfc_steps("/" + link, start) == target
-  prove not ends_in_dot_segment("/" + link)
   steps_only_shorten("/" + link, start)
-  kept = kept_size("/" + link, start)
   steps_pay_for_each_level("/" + link, start)
-  prove base[kept] == '/' and base[..kept + 1] == target[..kept + 1]
-  prove kept < shared
-  prove not base[last + 1..].has('/')
+
+  // What the link keeps of the base is a folder that the target is in, so it's no deeper than
+  // `shared`, and the link has to leave at least `levels` folders.
+  prove kept_size("/" + link, start) < shared
   prove base[shared - 1..] == base[shared - 1..last] + "/" + base[last + 1..]
-  prove base[shared - 1..] == "/" + base[shared..]
   prove base[shared - 1..last].count_of('/') == levels
-  prove start[kept..] == base[kept..shared - 1] + base[shared - 1..last]
-  prove if kept < shared - 1 { start[kept..].count_of('/') > levels }
-  prove if levels == 0 { last == shared - 1 }
-  prove if levels == 0 and target == start + ("/" + link) { link == rest }
 }
 
 // The steps either change nothing, or drop at least a `/.`.
@@ -101,15 +94,10 @@ proof fn steps_pay_for_each_level(input: [u8], output: [u8]) {
     steps_pay_for_each_level(input[3..], parent)
     if output.size > 0 {
       prove output[kept..] == parent[kept..] + "/" + output[parent.size + 1..]
-      prove not output[parent.size + 1..].has('/')
     }
   } else if input.size > 0 {
     end = 1 + input[1..].find_or_end('/')
     longer = output + input[..end]
-    later = kept_size(input[end..], longer)
     steps_pay_for_each_level(input[end..], longer)
-    prove reached == after_rfc_steps(input[end..], longer)
-    prove later <= output.size or later == longer.size
-    if later <= output.size { prove longer[kept..] == output[kept..] + input[..end] }
   }
 }
