@@ -31,5 +31,7 @@
 - Dot segments are removed under every scheme, even `data:`, and from the base before it's used.
 - A path that begins with `//` and has no host is written with `/.` before it.
 - The query's order, an empty query, an empty fragment and doubled slashes are all kept.
-- A written link keeps the slash in `./` and `../`, and is empty if the target is the page itself.
-  It begins at the root only if that's shorter.
+- Only `&` ends a parameter, so `;` and a second `?` are part of its name or value.
+- A written link keeps the slash in `./` and `../`, and is empty if the target is the page itself,
+  with no fragment. It begins at the root only if that's shorter.
+- A written link to another host is the normal form from `//` on, so it keeps the last slash of `//h/`.

@@ -65,23 +65,40 @@ at once. Running out of memory aborts the process, unless the call is inside `li
 
 ## What's proved
 
+src/rfc.stet says what a link means and which links are refused, by RFC 3986 and the choices in
+NOTES.md. It calls none of the library's code. "Means" and "leads" below are as that file has them,
+so read it to judge the proofs. In a meaning, `a` and `%61` are the same, and `/` and `%2F` aren't.
+
+- An address or a link is refused just when that file says so. All others are accepted or repaired.
+- A link leads where section 5.2 says, from any page, with or without a host. That covers where it's
+  split, how the paths are merged, the dot segments, and which query is kept.
+- The text that normalizing gives means what the whole address did, and the text that resolving
+  gives means where the link leads. So an escaped slash stays escaped, and a port is left out only
+  if it's the default of http, https, ws, wss or ftp.
+- Two addresses get the same normal form just when they mean the same. Two URLs get the same `page`
+  just when they mean the same apart from their fragments.
 - Normalizing twice gives the same text as normalizing once, and the second time is never refused.
-- Once a component is split off, tidying its escapes keeps the bytes that it stands for (apart from
-  case, in a host), and keeps each delimiter distinct from its escape. So an escaped slash stays
-  escaped. Which characters are delimiters is only tested, against the RFC's grammar.
-- A link that the library writes resolves to the normalized target. A relative link is checked for
-  that on every call, and if it fails the full normal form is written, which is proved to resolve.
-- Removing dot segments gives just what the steps in section 5.2.4 give.
 - A link that doesn't begin with `//` (after any whitespace), and has no colon in its first segment,
   keeps the page's scheme, user, host and port, unless it's refused.
+- A link that the library writes resolves to the normalized target. A relative one is also checked
+  on every call, but that check is proved to pass.
+- A written link is relative whenever the target has the page's scheme and a host, and it's empty
+  just when the target is the page without its fragment. Within a site, it has a path only if it
+  needs one. No valid path to the target is shorter, except by dropping the slash of a final `./`
+  or `../`, and one from the root never wins a tie.
+- The parts are the URL's own components, with the scheme's default for a missing port, and the
+  right kind and bytes for a numeric address. The segments are the path cut at every slash. The
+  parameters are the query cut at every `&`, without the empty ones, each named up to its first `=`.
 - No input makes a call panic or loop forever, given enough memory.
 
-These rely on the proofs in Stet's standard library, which reads and prints the IP addresses.
+The proofs stop at the exported functions, and rely on those in Stet's standard library, which reads
+and prints the IP addresses.
 
 ## What's only tested
 
-- That a link is split in the right places and leads where the RFC says. The tests have every example
-  in section 5.4, and compare generated links with another parser and resolver.
-- That equivalent spellings get the same normal form, and which links are refused.
-- That a written link is short, and is relative whenever the target has the page's scheme and a host.
-- The parts, segments and parameters, the calls from C, and links of several megabytes.
+- That src/rfc.stet reads the RFC rightly. The tests have every example in section 5.4, check each
+  byte in each component, and compare generated links with another parser and resolver.
+- Which problem a refused address or link is reported with.
+- That a whole written link is the shortest within its site, against a search of short links.
+- The calls from C, including several threads on one URL, and the sample caller.
+- That links and pages of several megabytes are handled quickly.

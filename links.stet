@@ -161,7 +161,6 @@ fn Url.propose_link(self, target: Url) -> List<u8>? {
   }
 
   spec start = link
-
   if not link.is_empty() or @query != target.query { add_component(edit link, '?', target.query) }
   add_component(edit link, '#', target.fragment)
   proof proposal_arrives(self, target, start, link)
