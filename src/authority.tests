@@ -31,11 +31,13 @@ test "an IPv6 address has one spelling" {
 }
 
 test "brackets have to hold an address" {
-  expect parse(
-    each("[", "[]", "[::1", "[::1]x", "[::1]]", "[[::1]]", "[1.2.3.4]")
-  ) fails :bad_address
+  expect parse(each("[", "[]", "[::1", "[[::1]]", "[1.2.3.4]")) fails :bad_address
   expect parse(each("[1::2::3]", "[1:2:3:4:5:6:7]", "[12345::]", "[::1.2.3.04]")) fails :bad_address
   expect parse(each("[fe80::1%25eth0]", "[v.a]", "[v1.]", "[vg.a]", "[v1.%41]")) fails :bad_address
+}
+
+test "a good address isn't blamed for a stray character after it" {
+  expect parse(each("[::1]", "ann@[v1.a]") + each("8080", "x", "]", " :80")) fails :bad_character
 }
 
 test "a port has to be a number that fits" {
