@@ -56,6 +56,7 @@ pub data Parameter { name: [u8], value: [u8]? }
 export fn parse(address: [u8]) -> Url fails Problem {
   claim terminates
   claim succeeds == rfc.is_readable_address(address)
+  claim if fails problem { rfc.address_has_problem(address, problem) }
   claim if succeeds { result.meaning() == rfc.address(address) }
   claim every url: Url {
     if address == url.spelled() { succeeds and result == url }
@@ -71,6 +72,7 @@ export fn parse(address: [u8]) -> Url fails Problem {
 export fn normalize(address: [u8]) -> List<u8> fails Problem {
   claim terminates
   claim succeeds == rfc.is_readable_address(address)
+  claim if fails problem { rfc.address_has_problem(address, problem) }
 
   // No escape is decoded, and nothing else is changed, if that would change the meaning.
   claim if succeeds { rfc.address(result) == rfc.address(address) }
@@ -82,6 +84,7 @@ export fn normalize(address: [u8]) -> List<u8> fails Problem {
 export fn Url.resolve(self, link: [u8]) -> Url fails Problem {
   claim terminates
   claim succeeds == rfc.is_readable_link(link)
+  claim if fails problem { rfc.link_has_problem(link, problem) }
   claim if succeeds {
     result.meaning() == rfc.resolve(@meaning(), rfc.reference(link))
   }

@@ -13,6 +13,7 @@ pub type HostKind = name | ipv4([u8; 4]) | ipv6([u8; 16]) | future_address
 
 pub fn parse(text: [u8]) -> Authority fails Problem {
   claim succeeds == rfc.is_readable_server(text)
+  claim if fails problem { rfc.server_has_problem(text, problem) }
   claim if succeeds { result.is_normal() and result.meaning() == rfc.server(text) }
   claim every written: Authority {
     if written.is_normal() and text == written.spelled() { succeeds and result == written }
@@ -41,6 +42,7 @@ fn host_end(text: [u8]) -> Size {
 
 fn parse_host(text: [u8]) -> List<u8> fails Problem {
   claim succeeds == rfc.is_readable_host(text)
+  claim if fails problem { rfc.host_has_problem(text, problem) }
   claim if succeeds {
     is_normal_host(result) and rfc.host(result) == rfc.host(text)
   }
@@ -74,6 +76,7 @@ fn is_future_address(text: [u8]) -> Bool {
 // Reads what follows the host. A colon with no digits after it names no port.
 fn parse_port(text: [u8]) -> u16? fails Problem {
   claim succeeds == rfc.is_readable_port(text)
+  claim if fails problem { rfc.port_has_problem(text, problem) }
   claim if succeeds { port_number(result) == rfc.port(text) }
   claim every port: u16? {
     if text == spelled_port(port) { succeeds and result == port }

@@ -36,11 +36,7 @@ table is_refused(component: Component, byte: u8) -> Bool {
 // that a URL can't hold escaped. A host's letters are also put in lower case.
 pub fn tidy(input: [u8], component: Component) -> List<u8> fails Problem {
   claim succeeds == rfc.is_readable(input, component)
-  claim if fails problem {
-    (problem is :bad_escape and rfc.has_broken_escape(input))
-      or (problem is :bad_character and rfc.has_refused_byte(input, component))
-  }
-
+  claim if fails problem { rfc.component_has_problem(input, component, problem) }
   claim if succeeds { is_tidy(result, component) }
   claim if is_tidy(input, component) { succeeds and result == input }
   claim if succeeds { meaning(result, component) == meaning(input, component) }

@@ -18,6 +18,7 @@ pub data Reference {
 // Whitespace around the link is ignored (appendix C).
 pub fn parse(link: [u8]) -> Reference fails Problem {
   claim succeeds == rfc.is_readable_link(link)
+  claim if fails problem { rfc.link_has_problem(link, problem) }
   claim if succeeds {
     result.is_normal() and result.meaning() == rfc.reference(link)
   }

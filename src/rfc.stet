@@ -4,6 +4,7 @@
 
 import addr
 import ./escapes { Component }
+import ./problem { Problem }
 
 // Characters and escapes (section 2).
 
@@ -226,6 +227,46 @@ pub spec fn is_readable_link(link: [u8]) -> Bool {
     and is_readable(written.path, :path)
     and is_absent_or_readable(written.query, :query)
     and is_absent_or_readable(written.fragment, :fragment)
+}
+
+// What's wrong with a link. One that has several problems may be reported with any of them.
+
+pub spec fn address_has_problem(text: [u8], problem: Problem) -> Bool {
+  if problem is :no_scheme { split(text).scheme is none } else { link_has_problem(text, problem) }
+}
+
+pub spec fn link_has_problem(link: [u8], problem: Problem) -> Bool {
+  written = split(link)
+  (written.server is some(text) and server_has_problem(text, problem))
+    or component_has_problem(written.path, :path, problem)
+    or component_has_problem(written.query else [], :query, problem)
+    or component_has_problem(written.fragment else [], :fragment, problem)
+}
+
+pub spec fn server_has_problem(text: [u8], problem: Problem) -> Bool {
+  written = split_server(text)
+  component_has_problem(written.userinfo else [], :userinfo, problem)
+    or host_has_problem(written.host, problem)
+    or port_has_problem(written.port, problem)
+}
+
+pub spec fn host_has_problem(text: [u8], problem: Problem) -> Bool {
+  if text.starts_with("[") {
+    problem is :bad_address and not is_readable_host(text)
+  } else {
+    component_has_problem(text, :host, problem)
+  }
+}
+
+// Without a colon, what follows the host isn't a port but a stray character.
+pub spec fn port_has_problem(text: [u8], problem: Problem) -> Bool {
+  not is_readable_port(text)
+    and if text.starts_with(":") { problem is :bad_port } else { problem is :bad_character }
+}
+
+pub spec fn component_has_problem(text: [u8], component: Component, problem: Problem) -> Bool {
+  (problem is :bad_escape and has_broken_escape(text))
+    or (problem is :bad_character and has_refused_byte(text, component))
 }
 
 // Paths (section 5.2). These work on meanings, so `%2E` is a dot, and `%2F` isn't a slash.
