@@ -83,7 +83,7 @@ fn parse_port(text: [u8]) -> u16? fails Problem {
   }
 
   if text.is_empty() or text == ":" { return none }
-  if text[0] != ':' { fail :bad_address }
+  if text[0] != ':' { fail :bad_character }
   u16(text[1..].parse_digits_max(10, 65_535) else fail :bad_port)
 }
 
