@@ -49,3 +49,8 @@ test "a port has to be a number that fits" {
 test "a host that could be mistaken for another is refused" {
   expect parse(each("a@b@c", `good\@evil`, "a b", "a]")) fails :bad_character
 }
+
+test "a second @ is reported as such, and not as a fault of the host or the port" {
+  user = each("ann@example.com:secret", "ann:p@ss:word", "ann:p@[ss", "ann@h:80")
+  expect parse("{user}@" + each("h", "h:81", "[::1]")) fails :bad_character
+}
