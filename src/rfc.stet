@@ -101,9 +101,10 @@ pub spec type Host = name([Int]) | ipv6(addr.Addr) | future_address([u8])
 // An authority as it's written. The host has its brackets, and the port has its colon.
 pub spec data WrittenServer { userinfo: [u8]?, host: [u8], port: [u8] }
 
+// The host follows the last `@`, so any other is a fault of the userinfo.
 pub spec fn split_server(text: [u8]) -> WrittenServer {
-  (first, after_user) = text.cut('@')
-  rest = after_user else text
+  at_sign = text.find_last_where(byte => byte == '@')
+  rest = if at_sign is some(at) { text[at + 1..] } else { text }
   end = if rest.starts_with("[") {
     if rest.find(']') is some(bracket) { bracket + 1 } else { rest.size }
   } else {
@@ -111,7 +112,7 @@ pub spec fn split_server(text: [u8]) -> WrittenServer {
   }
 
   WrittenServer {
-    userinfo: if after_user is none { none } else { first },
+    userinfo: if at_sign is some(at) { text[..at] } else { none },
     host: rest[..end],
     port: rest[end..],
   }
