@@ -22,7 +22,7 @@ pub fn parse(text: [u8]) -> Authority fails Problem {
   }
 
   var userinfo: List<u8>? = none, rest = text
-  if text.find('@') is some(at) {
+  if text.find_last('@') is some(at) {
     userinfo = escapes.tidy(text[..at], :userinfo)
     rest = text[at + 1..]
   }
@@ -239,7 +239,7 @@ proof fn splits_back(authority: Authority) {
   spec rest = authority.host + spelled_port(authority.port)
 
   claim if authority.is_normal() {
-    authority.spelled().find('@') == authority.userinfo.map(text => text.size)
+    authority.spelled().find_last('@') == authority.userinfo.map(text => text.size)
       and if rest.starts_with("[") {
         rest.find_or_end(']') + 1 == authority.host.size
       } else {
