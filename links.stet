@@ -171,7 +171,11 @@ fn Url.propose_link(self, target: Url) -> List<u8>? {
 }
 
 // Returns a sentence that says what's wrong. It's never freed.
-export fn describe(problem: Problem) -> Str { problem.message }
+export fn describe(problem: Problem) -> Str {
+  claim terminates
+
+  problem.message
+}
 
 // Leaves out a default port, and gives a host at least the path `/` (section 6.2.3).
 fn Url.new(

@@ -314,3 +314,17 @@ test "only & ends a parameter" {
     == [Parameter { name: "next", value: "/a?b=1" }, Parameter { name: "c", value: "2" }]
   expect parse("a:??x;y=1;z=+,#f&g").parameters() == [Parameter { name: "?x;y", value: "1;z=+," }]
 }
+
+fn complaint(address: Str) -> Text {
+  _ = parse(address) catch problem { return describe(problem) }
+  "accepted"
+}
+
+test complaint {
+  "example.com/a"       => "the address has no scheme"
+  "http://h/100%"       => "a % isn't followed by two hex digits"
+  "http://[::1]8080/"   => "there's a control character, or a character that can't be in that part"
+  "ftp://ann@h:pass@h/" => "there's a control character, or a character that can't be in that part"
+  "http://[::g]/"       => "the host in brackets isn't an IP address"
+  "http://h:65536/"     => "the port isn't a number from 0 to 65535"
+}
