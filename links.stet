@@ -134,21 +134,13 @@ export fn Url.link_to(self, target: Url) -> List<u8> {
       target.spelled()
     }
 
-  // A wrong proposal would make the link long, but never send it elsewhere.
-  if @propose_link(target) is some(link) and @leads_to(link, target) { return link }
-  target.text()
-}
-
-fn Url.leads_to(self, link: [u8], target: Url) -> Bool {
-  claim if @is_link_to(link, target) { result }
-
-  reached = @resolve(link) catch _ { return false }
-  proof has_one_spelling(reached, target)
-  reached == target
+  link = @relative_link(target) else return target.text()
+  proof if @resolve(link) returns reached { has_one_spelling(reached, target) }
+  link
 }
 
 // Leaves out as many of the target's leading components as this page would supply.
-fn Url.propose_link(self, target: Url) -> List<u8>? {
+fn Url.relative_link(self, target: Url) -> List<u8>? {
   claim if result is some(link) { @is_link_to(link, target) }
 
   if @scheme != target.scheme { return none }
@@ -166,7 +158,7 @@ fn Url.propose_link(self, target: Url) -> List<u8>? {
   spec start = link
   if not link.is_empty() or @query != target.query { add_component(edit link, '?', target.query) }
   add_component(edit link, '#', target.fragment)
-  proof proposal_arrives(self, target, start, link)
+  proof relative_link_arrives(self, target, start, link)
   link
 }
 

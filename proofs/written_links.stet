@@ -1,7 +1,7 @@
 part of links
 
-// Each link that `propose_link` writes leads to the target. `start` is what's before its query.
-proof fn proposal_arrives(page: Url, target: Url, start: List<u8>, link: [u8]) {
+// Each link that `relative_link` writes leads to the target. `start` is what's before its query.
+proof fn relative_link_arrives(page: Url, target: Url, start: List<u8>, link: [u8]) {
   spec query = if start.size == 0 and page.query == target.query { none } else { target.query }
 
   require page.scheme == target.scheme
