@@ -348,6 +348,10 @@ spec fn Url.spelled_path(self) -> [u8] {
   if @authority is none { paths.without_authority(@path) } else { @path }
 }
 
+spec fn is_printable(text: [u8]) -> Bool {
+  every byte in text { '!' <= byte <= '~' }
+}
+
 spec fn Parameter.spelled(self) -> [u8] {
   if @value is some(value) { @name + "=" + value } else { @name }
 }
@@ -374,4 +378,12 @@ pub proof fn pages_match_just_when_meanings_do(a: Url, b: Url) {
   has_one_spelling(first, second)
   if first.spelled().size <= 1 << 48 { spells_its_meaning(first) }
   if second.spelled().size <= 1 << 48 { spells_its_meaning(second) }
+}
+
+// So no link can put a space, a line break or a zero byte in a request that the checker sends.
+pub proof fn what_is_written_is_printable(page: Url, target: Url) {
+  claim is_printable(target.text()) and is_printable(target.page())
+  claim is_printable(page.link_to(target))
+
+  spells_printably(target)
 }

@@ -51,3 +51,9 @@ proof fn has_one_spelling(a: Url, b: Url) {
     authority.has_one_spelling(first, second)
   }
 }
+
+proof fn spells_printably(url: Url) {
+  claim is_printable(url.spelled()) and is_printable(url.spelled_ending())
+
+  if url.authority is some(server) { authority.characters(server) }
+}
