@@ -138,6 +138,39 @@ static void test_threads_share_a_page(void) {
   links_drop_Url(&page);
 }
 
+static void use_each_allocating_call(void) {
+  test_normal_form();
+  test_parts();
+  links_Url page = ok(links_parse(bytes("http://ann@h/a/b/c?q")));
+  links_Url target = ok(links_Url_resolve(&page, bytes("../d e?r#f")));
+  expect_and_free(links_Url_page(&target), "http://ann@h/a/d%20e?r");
+  expect_and_free(links_Url_link_to(&page, &target), "../d%20e?r#f");
+  links_drop_Url(&target);
+  links_drop_Url(&page);
+}
+
+// Each allocation counts down, and the one that finds zero fails.
+static void *allocate_until_zero(void *left, size_t size) { return (*(int *)left)-- == 0 ? NULL : malloc(size); }
+
+static void release(void *context, void *block) {
+  (void)context;
+  free(block);
+}
+
+static links_TryStatus try_with_allocations(int allowed) {
+  links_Heap heap = {.allocate = allocate_until_zero, .release = release, .context = &allowed};
+  links_TryStatus status = links_TRY(&heap, use_each_allocating_call());
+  assert(heap.size == 0);
+  assert(allowed < 0 ? status == links_OUT_OF_MEMORY : status == links_RETURNED);
+  return status;
+}
+
+static void test_each_allocation_may_fail(void) {
+  int allowed = 0;
+  while (try_with_allocations(allowed) != links_RETURNED) allowed++;
+  assert(allowed > 0);
+}
+
 int main(void) {
   test_normal_form();
   test_problems();
@@ -145,4 +178,5 @@ int main(void) {
   test_absent_parts_and_ipv4();
   test_long_page();
   test_threads_share_a_page();
+  test_each_allocation_may_fail();
 }
