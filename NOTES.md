@@ -1,30 +1,43 @@
 # Notes
 
 ## Open questions
+- **Should an http link with no host be refused?** `///other/x` on an http page resolves to
+  `http:///other/x`, whose host is empty, and `http:other` has none. Both are accepted, as the RFC's
+  general rules say, though it calls them invalid for http (3.2.2). But curl fetches
+  `http:///other/x` from the host `other`, so a checker that judges a link by its parts and fetches
+  it by its text can be led to a host that it never saw. The alternative is to refuse a missing or
+  empty host under the five known schemes, which gives up the RFC's own example `http:g` (5.4.2).
 - **Should a link that isn't strictly RFC 3986 be refused?** Pages are full of them, and the spec
   doesn't say. A link with only one reading, such as `my file.html`, is repaired. One that programs
-  read in different ways, such as `100%` or `a\b`, is refused.
+  read in different ways, such as `100%` or `a\b`, is refused. That's so even if the fault is only
+  in the fragment, as in `a.html#100%`, where the page could still be fetched.
 - **Is `%2E%2E` a dot segment?** RFC 3986 (2.3) and browsers say so, and so does this library. A
   server that tells it from `..` would see a different path.
 - **Is `127.1` or `0x7f.0.0.1` a numeric address?** RFC 3986 (7.4) says that it's a name, so it
   isn't merged with `127.0.0.1`, though most resolvers would reach the same machine.
+- **Should a scheme's own equivalences be applied?** Only default ports and the empty path are. So
+  `file:/a`, `file:///a` and `file://localhost/a` are three pages, and `mailto:Joe@Example.COM`
+  keeps its capitals, though RFC 3986 (3.2.2, 6.2.3) allows merging them by knowing the scheme.
 
 ## Rules that must always hold
 1. Normalizing twice gives the same text as normalizing once.
 2. An escape is decoded only when that can't change the meaning, so an escaped slash stays escaped.
 3. A relative link that the library writes always resolves to the normalized target.
 4. A link leads where RFC 3986 says, and one that names no scheme or host stays on the page's site.
-5. Spellings that RFC 3986 calls equivalent get the same normal form.
+5. Spellings that RFC 3986 calls equivalent under every scheme (6.2.2) get the same normal form, and
+   so do those that differ in a default port or an empty path.
 6. No link, however broken or long, crashes or hangs the checker.
+7. A refused link is reported with a problem that it really has.
 
 ## Other rules
 - Whitespace around a link is ignored. A control character inside it is refused.
 - Outside the host, a byte that RFC 3986 doesn't allow there is escaped: a space, ``" < > [ ] ^ ` { | }``,
   a second `#`, or anything beyond ASCII. But a backslash before the query is refused, and so is a
-  second `@` in the authority.
+  second `@` in the authority, which is reported as a bad character.
 - In a host, bytes beyond ASCII are escaped, and not turned into Punycode. Other characters that
   aren't allowed there are refused. A final dot is kept.
 - An IPv6 address is written as RFC 5952 says. One with a zone, such as `%25eth0`, is refused.
+- Anything but a port after a host in brackets, as in `[::1]8080`, is reported as a bad character.
 - A port above 65535 is refused, though the RFC's grammar has no limit, since nothing could fetch it.
 - What comes before a colon is a scheme only if it's spelled like one, so `10:30.html` is a path.
 - A link with a scheme is always absolute, so `http:g` stays `http:g`.
@@ -34,4 +47,6 @@
 - Only `&` ends a parameter, so `;` and a second `?` are part of its name or value.
 - A written link keeps the slash in `./` and `../`, and is empty if the target is the page itself,
   with no fragment. It begins at the root only if that's shorter.
+- A written link that needs a path is the whole normal form if the page and the target have no host,
+  and either path doesn't begin with a slash. So from `s:a/b`, it's `s:a/c` and not `c`.
 - A written link to another host is the normal form from `//` on, so it keeps the last slash of `//h/`.

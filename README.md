@@ -62,6 +62,7 @@ int main(void) {
 Text is a pointer and a size, with no zero byte after it. Parts, segments and parameters keep their
 escapes, and point into the URL, so don't use them once it's freed. Several threads may use one URL
 at once. Running out of memory aborts the process, unless the call is inside `links_TRY`.
+If that was given a heap, every URL and text that was made with the heap is then lost.
 
 ## What's proved
 
@@ -70,6 +71,8 @@ NOTES.md. It calls none of the library's code. "Means" and "leads" below are as 
 so read it to judge the proofs. In a meaning, `a` and `%61` are the same, and `/` and `%2F` aren't.
 
 - An address or a link is refused just when that file says so. All others are accepted or repaired.
+- A refused address or link really has the problem that it's reported with. If it has several, any
+  of them may be reported.
 - A link leads where section 5.2 says, from any page, with or without a host. That covers where it's
   split, how the paths are merged, the dot segments, and which query is kept.
 - The text that normalizing gives means what the whole address did, and the text that resolving
@@ -80,8 +83,8 @@ so read it to judge the proofs. In a meaning, `a` and `%61` are the same, and `/
 - Normalizing twice gives the same text as normalizing once, and the second time is never refused.
 - A link that doesn't begin with `//` (after any whitespace), and has no colon in its first segment,
   keeps the page's scheme, user, host and port, unless it's refused.
-- A link that the library writes resolves to the normalized target. A relative one is also checked
-  on every call, but that check is proved to pass.
+- A link that the library writes resolves to the normalized target.
+- Normal forms, pages and written links are printable ASCII, with no space or line break.
 - A written link is relative whenever the target has the page's scheme and a host, and it's empty
   just when the target is the page without its fragment. Within a site, it has a path only if it
   needs one. No valid path to the target is shorter, except by dropping the slash of a final `./`
@@ -98,7 +101,8 @@ and prints the IP addresses.
 
 - That src/rfc.stet reads the RFC rightly. The tests have every example in section 5.4, check each
   byte in each component, and compare generated links with another parser and resolver.
-- Which problem a refused address or link is reported with.
+- The message for each problem.
 - That a whole written link is the shortest within its site, against a search of short links.
-- The calls from C, including several threads on one URL, and the sample caller.
+- The calls from C, including several threads on one URL and running out of memory, and the sample
+  caller.
 - That links and pages of several megabytes are handled quickly.

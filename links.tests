@@ -22,6 +22,7 @@ test normal {
   "http://h/a%2f..%2fb"     => "http://h/a%2F..%2Fb"
   " \t\r\nhttp://h/a b\r\n" => "http://h/a%20b"
   "file:///etc/../tmp"      => "file:///tmp"
+  "file://localhost/a"      => "file://localhost/a"
   "MAILTO:Ann@Example.com"  => "mailto:Ann@Example.com"
   "a:"                      => "a:"
 }
@@ -128,6 +129,7 @@ test resolved {
   "http://h/a/", "10:30.html"    => "http://h/a/10:30.html"
   "http://h/a/", "..//other"     => "http://h//other"
   "http://h/a/", "%2F%2Fother"   => "http://h/a/%2F%2Fother"
+  "http://h/a/", "///other/x"    => "http:///other/x"
   "a:/b", "..//other"            => "a:/.//other"
   "a:/.//b/c", "d"               => "a:/.//b/d"
   "mailto:ann@h?q", "bo@h"       => "mailto:bo@h"
@@ -187,6 +189,7 @@ test link {
   "http://h/a", "https://h/a"                 => "https://h/a"
   "file://h/a", "file:/a"                     => "file:/a"
   "mailto:ann@h", "mailto:bo@h"               => "mailto:bo@h"
+  "s:a/b", "s:a/c"                            => "s:a/c"
 }
 
 // Every URL that can be put together from a few awkward pieces.
