@@ -55,5 +55,6 @@ proof fn has_one_spelling(a: Url, b: Url) {
 proof fn spells_printably(url: Url) {
   claim is_printable(url.spelled()) and is_printable(url.spelled_ending())
 
+  // The other components are tidy, but a host may be an address in brackets.
   if url.authority is some(server) { authority.characters(server) }
 }

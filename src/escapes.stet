@@ -181,7 +181,6 @@ pub proof fn has_one_spelling(a: [u8], b: [u8], component: Component) {
 
   if a.size > 0 and b.size > 0 and meaning(a, component) == meaning(b, component) {
     step = if a[0] == '%' { 3 } else { 1 }
-    prove a[0] == b[0]
     has_one_spelling(a[step..], b[step..], component)
   }
 }

@@ -29,7 +29,6 @@ proof fn climbing_arrives(base: [u8], target: [u8], shared: Int, climb: [u8]) {
   steps_climb(kept, left, rest)
   prove after_rfc_steps("/" + climb + rest, kept + left) == after_rfc_steps("/" + rest, kept)
 
-  prove "/" + rest == target[shared - 1..]
   steps_only_move("/" + rest, kept)
   climb_characters(levels)
   escapes.tidy_texts_join(climb, rest, :path)
@@ -76,7 +75,6 @@ proof fn steps_climb(kept: [u8], left: [u8], rest: [u8]) {
     prove left[..last].count_of('/') == levels - 1
     climb_characters(levels)
     prove without_last_segment(kept + left) == kept + left[..last]
-    prove ("/" + "../".repeat(levels) + rest)[3..] == "/" + "../".repeat(levels - 1) + rest
     steps_climb(kept, left[..last], rest)
   }
 }
