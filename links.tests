@@ -158,6 +158,40 @@ test "a link that a browser would take to another site is refused" {
   expect resolved("http://h/", each(`\\other`, `/\other`, "/\t/other")) fails :bad_character
 }
 
+const docs_page = "https://example.com/docs/a.html"
+
+test "a web address needs a host" {
+  address = each("HTTP:///x", "http://ann@/x", "http://:80/x", "ftp:/pub", "ws:x", "wss://")
+  expect parse(address) fails :no_host
+  expect normalize(address) fails :no_host
+}
+
+test "an address with neither a scheme nor a host is refused for its scheme" {
+  expect parse("///x") fails :no_scheme
+  expect normalize("///x") fails :no_scheme
+}
+
+test "a link that would lead to a web address with no host is refused" {
+  link = each("///other/x", "//", "//?q", "//:8080/x", "https:/other/x", "https:other/x", "http:g")
+  expect resolved(docs_page, link) fails :no_host
+  expect resolved("file:///docs/a.html", "http:///x") fails :no_host
+}
+
+test "other schemes need no host" {
+  address = each("file:///a", "file:/a", "mailto:Joe@Example.COM")
+  expect normal(address) == address
+  expect resolved("file:///docs/a.html", "///other/x") == "file:///other/x"
+  expect resolved(docs_page, address) == address
+}
+
+test "a path that begins with two slashes stays on the page's host" {
+  page = parse(docs_page)
+  target = page.resolve("/.//other/x")
+  expect target.text() == "https://example.com//other/x"
+  expect target.parts().host == Host { text: "example.com", kind: :name }
+  expect page.link_to(target) == "..//other/x"
+}
+
 fn link(base: Str, target: Str) -> Text { parse(base).link_to(parse(target)).utf8_lossy() }
 
 test link {
@@ -330,4 +364,5 @@ test complaint {
   "ftp://ann@h:pass@h/" => "there's a control character, or a character that can't be in that part"
   "http://[::g]/"       => "the host in brackets isn't an IP address"
   "http://h:65536/"     => "the port isn't a number from 0 to 65535"
+  "http:///other/x"     => "the address has no host"
 }
