@@ -29,6 +29,7 @@ pub type Url {
       and @path.starts_with("/")
       and (server.port is none or server.port != default_port(@scheme))
   }
+  claim if rfc.needs_host(@scheme) { @authority is some(server) and server.host.size > 0 }
   claim escapes.is_tidy(@path, :path) and paths.has_no_dot_segments(@path)
   claim reference.is_absent_or_tidy(@query, :query)
   claim reference.is_absent_or_tidy(@fragment, :fragment)
@@ -83,8 +84,8 @@ export fn normalize(address: [u8]) -> List<u8> fails Problem {
 // Returns where a link on this page leads (section 5.2.2).
 export fn Url.resolve(self, link: [u8]) -> Url fails Problem {
   claim terminates
-  claim succeeds == rfc.is_readable_link(link)
-  claim if fails problem { rfc.link_has_problem(link, problem) }
+  claim succeeds == rfc.is_readable_on(@meaning(), link)
+  claim if fails problem { rfc.has_problem_on(@meaning(), link, problem) }
   claim if succeeds {
     result.meaning() == rfc.resolve(@meaning(), rfc.reference(link))
   }
@@ -378,6 +379,16 @@ pub proof fn pages_match_just_when_meanings_do(a: Url, b: Url) {
   has_one_spelling(first, second)
   if first.spelled().size <= 1 << 48 { spells_its_meaning(first) }
   if second.spelled().size <= 1 << 48 { spells_its_meaning(second) }
+}
+
+// So whatever fetches a web address has no host to guess, and finds the one that the checker saw.
+pub proof fn a_web_address_shows_its_host(url: Url) {
+  claim if url.parts().scheme is "http" | "https" | "ws" | "wss" | "ftp" {
+    url.parts().host is some(host)
+      and host.text.size > 0
+      and rfc.written_host(url.text()) == host.text
+      and rfc.written_host(url.page()) == host.text
+  }
 }
 
 // So no link can put a space, a line break or a zero byte in a request that the checker sends.

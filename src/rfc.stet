@@ -204,6 +204,10 @@ pub spec fn split(link: [u8]) -> Written {
   }
 }
 
+pub spec fn written_host(link: [u8]) -> [u8]? {
+  if split(link).server is some(text) { split_server(text).host } else { none }
+}
+
 pub spec fn is_scheme(text: [u8]) -> Bool {
   text.size > 0
     and text[0] is 'a'..='z' | 'A'..='Z'
@@ -233,9 +237,21 @@ pub spec fn is_readable_link(link: [u8]) -> Bool {
 // What's wrong with a link. One that has several problems may be reported with any of them.
 
 pub spec fn address_has_problem(text: [u8], problem: Problem) -> Bool {
-  if problem is :no_scheme { split(text).scheme is none } else { link_has_problem(text, problem) }
+  match problem {
+    :no_scheme => split(text).scheme is none
+    :no_host => lacks_host(address(text))
+    else => link_has_problem(text, problem)
+  }
 }
 
+pub spec fn has_problem_on(page: Meaning, link: [u8], problem: Problem) -> Bool {
+  match problem {
+    :no_host => lacks_host(resolve(page, reference(link)))
+    else => link_has_problem(link, problem)
+  }
+}
+
+// These are the problems that a link has on any page.
 pub spec fn link_has_problem(link: [u8], problem: Problem) -> Bool {
   written = split(link)
   (written.server is some(text) and server_has_problem(text, problem))
@@ -320,8 +336,21 @@ pub spec fn address(text: [u8]) -> Meaning {
 }
 
 pub spec fn is_readable_address(text: [u8]) -> Bool {
-  is_readable_link(text) and split(text).scheme is not none
+  is_readable_link(text) and split(text).scheme is not none and not lacks_host(address(text))
 }
+
+pub spec fn is_readable_on(page: Meaning, link: [u8]) -> Bool {
+  is_readable_link(link) and not lacks_host(resolve(page, reference(link)))
+}
+
+// Whether the scheme needs a host, and it's missing or empty (section 3.2.2).
+pub spec fn lacks_host(url: Meaning) -> Bool {
+  if not needs_host(url.scheme else []) { return false }
+  named = url.server else return true
+  named.host is :name(name) and name.size == 0
+}
+
+pub spec fn needs_host(scheme: [u8]) -> Bool { scheme is "http" | "https" | "ws" | "wss" | "ftp" }
 
 // The strict form of section 5.2.2. The base is what an address means, so if it has a server its
 // path isn't empty, and section 5.2.3 needs no case for that.
