@@ -1,12 +1,6 @@
 # Notes
 
 ## Open questions
-- **Should an http link with no host be refused?** `///other/x` on an http page resolves to
-  `http:///other/x`, whose host is empty, and `http:other` has none. Both are accepted, as the RFC's
-  general rules say, though it calls them invalid for http (3.2.2). But curl fetches
-  `http:///other/x` from the host `other`, so a checker that judges a link by its parts and fetches
-  it by its text can be led to a host that it never saw. The alternative is to refuse a missing or
-  empty host under the five known schemes, which gives up the RFC's own example `http:g` (5.4.2).
 - **Should a link that isn't strictly RFC 3986 be refused?** Pages are full of them, and the spec
   doesn't say. A link with only one reading, such as `my file.html`, is repaired. One that programs
   read in different ways, such as `100%` or `a\b`, is refused. That's so even if the fault is only
@@ -28,6 +22,7 @@
    so do those that differ in a default port or an empty path.
 6. No link, however broken or long, crashes or hangs the checker.
 7. A refused link is reported with a problem that it really has.
+8. Every http, https, ws, wss or ftp address that the library gives back has a host that isn't empty.
 
 ## Other rules
 - Whitespace around a link is ignored. A control character inside it is refused.
@@ -40,7 +35,7 @@
 - Anything but a port after a host in brackets, as in `[::1]8080`, is reported as a bad character.
 - A port above 65535 is refused, though the RFC's grammar has no limit, since nothing could fetch it.
 - What comes before a colon is a scheme only if it's spelled like one, so `10:30.html` is a path.
-- A link with a scheme is always absolute, so `http:g` stays `http:g`.
+- A link with a scheme is always absolute, even if that's the page's scheme.
 - Dot segments are removed under every scheme, even `data:`, and from the base before it's used.
 - A path that begins with `//` and has no host is written with `/.` before it.
 - The query's order, an empty query, an empty fragment and doubled slashes are all kept.

@@ -7,6 +7,11 @@ The normal form has the scheme and host in lower case, no dot segments, one spel
 and IPv6 address, at least `/` after a host, and no default port for http, https, ws, wss or ftp.
 NOTES.md says what happens to links that aren't strictly valid.
 
+Under those five schemes, an address whose host is missing or empty is refused with `no_host`, even
+if it has a user or a port. So is a link that would lead to one, such as `///other/x` on an https
+page. No host is guessed, and the link isn't read as relative, so the RFC's own example `http:g` is
+refused. Other schemes need no host.
+
 ## Build it and try it
 
     stet release links.stet --lib c -o out

@@ -170,14 +170,15 @@ export fn describe(problem: Problem) -> Str {
   problem.message
 }
 
-// Leaves out a default port, and gives a host at least the path `/` (section 6.2.3).
+// Leaves out a default port, and gives a host at least the path `/` (section 6.2.3). Refuses a web
+// address with no host, since a program that fetches one may take its first segment for the host.
 fn Url.new(
   take scheme: List<u8>,
   take authority: Authority?,
   take path: List<u8>,
   take query: List<u8>?,
   take fragment: List<u8>?,
-) -> Url {
+) -> Url fails Problem {
   proved require reference.is_normal_scheme(scheme)
   proved require if authority is some(server) {
     server.is_normal() and (path.size == 0 or path.starts_with("/"))
@@ -187,6 +188,9 @@ fn Url.new(
   proved require reference.is_absent_or_tidy(query, :query)
   proved require reference.is_absent_or_tidy(fragment, :fragment)
 
+  has_host = authority is some(server) and not server.host.is_empty()
+  if not has_host and is_web_scheme(scheme) { fail :no_host }
+
   if edit authority is some(server) {
     if server.port == default_port(scheme) { server.port = none }
     if path.is_empty() { path.push('/') }
@@ -194,6 +198,9 @@ fn Url.new(
 
   Url { scheme, authority, path, query, fragment }
 }
+
+// These are http, https, ws, wss and ftp.
+fn is_web_scheme(scheme: [u8]) -> Bool { default_port(scheme) is not none }
 
 fn default_port(scheme: [u8]) -> u16? {
   claim authority.port_number(result) == rfc.default_port(scheme)
@@ -389,6 +396,10 @@ pub proof fn a_web_address_shows_its_host(url: Url) {
       and rfc.written_host(url.text()) == host.text
       and rfc.written_host(url.page()) == host.text
   }
+
+  spec page = Url { ..url, fragment: none }
+  if url.spelled().size <= 1 << 48 { spells_its_meaning(url) }
+  if page.spelled().size <= 1 << 48 { spells_its_meaning(page) }
 }
 
 // So no link can put a space, a line break or a zero byte in a request that the checker sends.

@@ -27,11 +27,12 @@ test normal {
   "a:"                      => "a:"
 }
 
-test "a scheme that only resembles a known one has no default port" {
+test "a scheme that only resembles a known one has no default port, and needs no host" {
   scheme = each("ftps", "sftp", "ft", "httpx", "shttp", "https+x", "wsx", "wsss", "w")
   address = "{scheme}://h:{each(21, 80, 443)}/"
   expect normal(address) == address
   expect port("{scheme}://h/") is none
+  expect normal("{scheme}:///a") == "{scheme}:///a"
 }
 
 test "removing dot segments never makes a host out of a path" {
@@ -70,7 +71,8 @@ fn resolved(base: Str, link: Str) -> Text { parse(base).resolve(link).text().utf
 
 fn resolved_in_rfc(link: Str) -> Text { resolved("http://a/b/c/d;p?q", link) }
 
-// Every example in section 5.4. Only `//g` differs, as its normal form ends in a slash.
+// Every example in section 5.4 but `http:g`, which is in the next test. Only `//g` differs, as its
+// normal form ends in a slash.
 test resolved_in_rfc {
   "g:h"           => "g:h"
   "g"             => "http://a/b/c/g"
@@ -113,7 +115,11 @@ test resolved_in_rfc {
   "g?y/../x"      => "http://a/b/c/g?y/../x"
   "g#s/./x"       => "http://a/b/c/g#s/./x"
   "g#s/../x"      => "http://a/b/c/g#s/../x"
-  "http:g"        => "http:g"
+}
+
+test "a link with the page's own scheme is never read as relative" {
+  expect resolved_in_rfc("http:g") fails :no_host
+  expect resolved("s://a/b/c/d;p?q", "s:g") == "s:g"
 }
 
 test resolved {
@@ -129,7 +135,7 @@ test resolved {
   "http://h/a/", "10:30.html"    => "http://h/a/10:30.html"
   "http://h/a/", "..//other"     => "http://h//other"
   "http://h/a/", "%2F%2Fother"   => "http://h/a/%2F%2Fother"
-  "http://h/a/", "///other/x"    => "http:///other/x"
+  "s://h/a/", "///other/x"       => "s:///other/x"
   "a:/b", "..//other"            => "a:/.//other"
   "a:/.//b/c", "d"               => "a:/.//b/d"
   "mailto:ann@h?q", "bo@h"       => "mailto:bo@h"
@@ -306,7 +312,7 @@ test port {
   "https://h:443" => 443
   "http://h:0"    => 0
   "other://h"     => none
-  "http:a"        => none
+  "other:a"       => none
 }
 
 fn host_kind(host: Str) -> HostKind? { parse("http://{host}/").parts().host?.kind }

@@ -26,6 +26,7 @@ proof fn spells_its_meaning(url: Url) {
   require url.spelled().size <= 1 << 48
 
   claim rfc.address(url.spelled()) == url.meaning()
+  claim if url.authority is some(server) { rfc.written_host(url.spelled()) == server.host }
 
   written = Reference {
     scheme: url.scheme,

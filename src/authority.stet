@@ -255,6 +255,7 @@ pub proof fn spells_its_meaning(authority: Authority) {
 
   claim rfc.is_readable_server(authority.spelled())
   claim rfc.server(authority.spelled()) == authority.meaning()
+  claim rfc.split_server(authority.spelled()).host == authority.host
 
   splits_back(authority)
   written = rfc.split_server(authority.spelled())

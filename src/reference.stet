@@ -178,6 +178,7 @@ pub proof fn spells_its_meaning(written: Reference) {
 
   claim rfc.is_readable_link(written.spelled())
   claim rfc.reference(written.spelled()) == written.meaning()
+  claim if written.authority is some(server) { rfc.written_host(written.spelled()) == server.host }
 
   splits_back(written)
   found = rfc.split(written.spelled())

@@ -39,7 +39,7 @@ fn joined(pieces: [Piece]) -> Text { pieces.map(piece => piece.text).join("") }
 
 fn ascii(bytes: [u8]) -> Text { bytes.utf8_lossy() }
 
-// `url` wants a host after `http:`, which RFC 3986 doesn't, so it's given a scheme it doesn't know.
+// `url` has rules of its own for `http:`, so it's given a scheme that it doesn't know.
 fn with_unknown_scheme(address: [u8]) -> Text { "x" + ascii(address) }
 
 // It also refuses some names that section 3.2.2 allows, such as `2` or one with an escape, so a
@@ -70,9 +70,12 @@ test "a normal form is a valid URL, and is its own normal form" (
 
 test "what another parser accepts is accepted" (start: Start, pieces: List<Piece>) {
   address = start.text + joined(pieces)
-  if other.parse(with_unknown_scheme(address)) is none { return }
+  renamed = with_unknown_scheme(address)
+  theirs = other.parse(renamed) else return
   if has_broken_escape(address) {
     expect links.parse(address) fails :bad_escape
+  } else if start is not :root and (theirs.raw_host else "").is_empty() {
+    expect links.parse(address) fails :no_host
   } else {
     expect links.parse(address) succeeds
   }
