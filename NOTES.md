@@ -1,18 +1,5 @@
 # Notes
 
-## Open questions
-- **Should a link that isn't strictly RFC 3986 be refused?** Pages are full of them, and the spec
-  doesn't say. A link with only one reading, such as `my file.html`, is repaired. One that programs
-  read in different ways, such as `100%` or `a\b`, is refused. That's so even if the fault is only
-  in the fragment, as in `a.html#100%`, where the page could still be fetched.
-- **Is `%2E%2E` a dot segment?** RFC 3986 (2.3) and browsers say so, and so does this library. A
-  server that tells it from `..` would see a different path.
-- **Is `127.1` or `0x7f.0.0.1` a numeric address?** RFC 3986 (7.4) says that it's a name, so it
-  isn't merged with `127.0.0.1`, though most resolvers would reach the same machine.
-- **Should a scheme's own equivalences be applied?** Only default ports and the empty path are. So
-  `file:/a`, `file:///a` and `file://localhost/a` are three pages, and `mailto:Joe@Example.COM`
-  keeps its capitals, though RFC 3986 (3.2.2, 6.2.3) allows merging them by knowing the scheme.
-
 ## Rules that must always hold
 1. Normalizing twice gives the same text as normalizing once.
 2. An escape is decoded only when that can't change the meaning, so an escaped slash stays escaped.
@@ -23,19 +10,29 @@
 6. No link, however broken or long, crashes or hangs the checker.
 7. A refused link is reported with a problem that it really has.
 8. Every http, https, ws, wss or ftp address that the library gives back has a host that isn't empty.
+9. A stray `%` in a fragment never gets a link refused, and never changes the page that it leads to.
 
 ## Other rules
+- A link that isn't strictly RFC 3986 is repaired if it has only one reading, such as `my file.html`.
+  It's refused if programs read it in different ways, such as `a\b`.
+- In a fragment, a `%` that isn't followed by two hex digits stands for itself, and is written `%25`.
+  Each is judged by the two bytes after it as they were given, so `#%4%31` becomes `#%2541`.
+  Anywhere else, such a stray `%` is refused.
 - Whitespace around a link is ignored. A control character inside it is refused.
 - Outside the host, a byte that RFC 3986 doesn't allow there is escaped: a space, ``" < > [ ] ^ ` { | }``,
   a second `#`, or anything beyond ASCII. But a backslash before the query is refused, and so is a
   second `@` in the authority, which is reported as a bad character.
 - In a host, bytes beyond ASCII are escaped, and not turned into Punycode. Other characters that
   aren't allowed there are refused. A final dot is kept.
+- `127.1` and `0x7f.0.0.1` are names, so they aren't merged with `127.0.0.1`.
 - An IPv6 address is written as RFC 5952 says. One with a zone, such as `%25eth0`, is refused.
 - Anything but a port after a host in brackets, as in `[::1]8080`, is reported as a bad character.
 - A port above 65535 is refused, though the RFC's grammar has no limit, since nothing could fetch it.
 - What comes before a colon is a scheme only if it's spelled like one, so `10:30.html` is a path.
 - A link with a scheme is always absolute, even if that's the page's scheme.
+- Of a scheme's own equivalences, only default ports and the empty path are applied. So `file:/a`,
+  `file:///a` and `file://localhost/a` are three pages, and `mailto:Joe@Example.COM` keeps its capitals.
+- `%2E%2E` is a dot segment.
 - Dot segments are removed under every scheme, even `data:`, and from the base before it's used.
 - A path that begins with `//` and has no host is written with `/.` before it.
 - The query's order, an empty query, an empty fragment and doubled slashes are all kept.
