@@ -60,7 +60,8 @@ test "an address needs a scheme" {
 }
 
 test "a fault in any component is reported" {
-  expect parse(each("a://%@h", "a://%", "a:/%", "a:?%", "a:#%", "a:/%/..")) fails :bad_escape
+  expect parse(each("a://%@h", "a://%", "a:/%", "a:?%", "a:/%/..")) fails :bad_escape
+  expect parse(concat(["a:#", [1], "x"])) fails :bad_character
 }
 
 test "a page leaves out only the fragment" {
@@ -198,6 +199,38 @@ test "a path that begins with two slashes stays on the page's host" {
   expect page.link_to(target) == "..//other/x"
 }
 
+test "a stray % in a fragment doesn't lose the page" {
+  page = parse(docs_page + each("", "#50%"))
+  target = page.resolve(each("b.html#100%", "b.html#100%25"))
+  expect target.text() == "https://example.com/docs/b.html#100%25"
+  expect target.page() == "https://example.com/docs/b.html"
+  expect target.parts().fragment == "100%25"
+  expect page.link_to(target) == "b.html#100%25"
+}
+
+test "each % in a fragment is judged before anything is decoded" {
+  (fragment, tidied) = each(
+    ("50%off", "50%25off"),
+    ("%7e%zz%2f%4", "~%25zz%2F%254"),
+    ("%4%31", "%2541"),
+    ("%%32%35", "%2525"),
+    ("%#% 1%é%4 ", "%25%23%25%201%25%C3%A9%254"),
+  )
+
+  expect normal("http://h/#" + each(fragment, tidied)) == "http://h/#{tidied}"
+}
+
+test "a stray % before the fragment is refused" {
+  link = each("100%.html", "sale?off=50%", "sale?off=50%#x%", "a%#41", "a?%4#1")
+  expect resolved(docs_page, link) fails :bad_escape
+}
+
+test "a stray % in a fragment isn't blamed for another problem" {
+  expect parse(docs_page).resolve(concat(["#5%", [1], "x"])) fails :bad_character
+  expect resolved(docs_page, "///other#5%") fails :no_host
+  expect parse("b.html#5%") fails :no_scheme
+}
+
 fn link(base: Str, target: Str) -> Text { parse(base).link_to(parse(target)).utf8_lossy() }
 
 test link {
@@ -325,6 +358,7 @@ test host_kind {
   "1.2.3.256"     => :name
   "1.2.3.04"      => :name
   "127.1"         => :name
+  "0x7f.0.0.1"    => :name
 }
 
 fn segments(address: Str) -> List<Text> {

@@ -51,7 +51,7 @@ pub fn tidy(input: [u8], component: Component) -> List<u8> fails Problem {
     invariant at <= input.size and is_tidy(out, component)
     invariant every done in 0..at {
       not rfc.is_refused(component, input[done])
-        and (input[done] != '%' or rfc.has_two_digits_after(input, done))
+        and (component is :fragment or input[done] != '%' or rfc.has_two_digits_after(input, done))
     }
 
     invariant if is_tidy(input, component) { out == input[..at] and not is_in_escape(input, at) }
@@ -61,14 +61,16 @@ pub fn tidy(input: [u8], component: Component) -> List<u8> fails Problem {
 
     spec before = out
     byte = input[at]
-    if byte == '%' {
-      add_data(edit out, escaped_byte(input, at) else fail :bad_escape, component)
+    if byte == '%' and escaped_byte(input, at) is some(value) {
+      add_data(edit out, value, component)
       at += 3
     } else if is_delimiter(component, byte) {
       out.push(byte)
       proof tidy_texts_join(before, [byte], component)
       at += 1
     } else {
+      // Servers read a stray % in different ways, but they never see the fragment.
+      if byte == '%' and component is not :fragment { fail :bad_escape }
       if not unreserved.has(byte) and is_refused(component, byte) { fail :bad_character }
       add_data(edit out, byte, component)
       at += 1

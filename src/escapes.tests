@@ -16,11 +16,18 @@ test tidied {
   "é.FR", :host                 => "%C3%A9.fr"
 }
 
-test "a broken escape is refused" {
-  expect tidy(
-    each("%", "100%", "%4", "%4g", "%g4", "%%34%31"),
-    each(Component.all),
-  ) fails :bad_escape
+test "a stray % is refused, except in a fragment, where it stands for itself" {
+  (input, repaired) = each(
+    ("%", "%25"),
+    ("100%", "100%25"),
+    ("%4", "%254"),
+    ("%4g", "%254g"),
+    ("%g4", "%25g4"),
+    ("%%34%31", "%2541"),
+  )
+
+  expect tidy(input, each(:userinfo, :host, :path, :query)) fails :bad_escape
+  expect tidied(input, :fragment) == repaired
 }
 
 test "a control character is refused" {
@@ -45,7 +52,7 @@ test "only the escapes of letters, digits and -._~ are decoded" {
   }
 }
 
-// The printable characters that NOTES.md says are refused. A lone % is a broken escape instead.
+// The printable characters that NOTES.md says are refused. A lone % has a rule of its own.
 table refused_in(component: Component) -> Str {
   :host               => " \"#/:<>?@[\\]^`\{|}"
   :userinfo           => "@\\"
@@ -67,7 +74,7 @@ test "each byte is kept if the grammar allows it, and else is escaped unless it 
       if byte.is_letter() or byte.is_digit() or allowed.has(byte) {
         expect tidy([byte], component)
           == [if component is :host { byte.lower_ascii() } else { byte }]
-      } else if byte == '%' {
+      } else if byte == '%' and component is not :fragment {
         expect tidy([byte], component) fails :bad_escape
       } else if byte < ' ' or byte == 0x7f or refused_in(component).has(byte) {
         expect tidy([byte], component) fails :bad_character

@@ -34,11 +34,13 @@ pub spec fn is_unreserved(byte: Int) -> Bool {
 
 // Whether the component is valid, or has only faults that are repaired.
 pub spec fn is_readable(text: [u8], component: Component) -> Bool {
-  not has_broken_escape(text) and not has_refused_byte(text, component)
+  not has_broken_escape(text, component) and not has_refused_byte(text, component)
 }
 
-pub spec fn has_broken_escape(text: [u8]) -> Bool {
-  any at in 0..text.size { text[at] == '%' and not has_two_digits_after(text, at) }
+// In a fragment, a `%` without two digits after it isn't an escape, but stands for itself.
+pub spec fn has_broken_escape(text: [u8], component: Component) -> Bool {
+  component is not :fragment
+    and any at in 0..text.size { text[at] == '%' and not has_two_digits_after(text, at) }
 }
 
 pub spec fn has_two_digits_after(text: [u8], at: Int) -> Bool {
@@ -62,7 +64,7 @@ pub spec fn is_refused(component: Component, byte: u8) -> Bool {
 // for, or 256 more for a delimiter, so `/` and `%2F` differ while `a` and `%61` don't.
 pub spec fn meaning(text: [u8], component: Component) -> [Int] {
   if text.size == 0 { return [] }
-  if text[0] == '%' and text.size >= 3 {
+  if text[0] == '%' and has_two_digits_after(text, 0) {
     [data_meaning(escape_value(text, 0), component)] + meaning(text[3..], component)
   } else if is_delimiter(component, text[0]) {
     [256 + text[0]] + meaning(text[1..], component)
@@ -282,7 +284,7 @@ pub spec fn port_has_problem(text: [u8], problem: Problem) -> Bool {
 }
 
 pub spec fn component_has_problem(text: [u8], component: Component, problem: Problem) -> Bool {
-  (problem is :bad_escape and has_broken_escape(text))
+  (problem is :bad_escape and has_broken_escape(text, component))
     or (problem is :bad_character and has_refused_byte(text, component))
 }
 

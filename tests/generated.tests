@@ -56,8 +56,8 @@ fn text_for_other(url: links.Url) -> Text {
   text[..start] + "name" + text[start + host.text.size..]
 }
 
-// `url` lets these through, though RFC 3986 doesn't.
-fn has_broken_escape(text: Str) -> Bool { text.bytes.percent_decode() is none }
+// `url` lets these through, though RFC 3986 doesn't. A stray % in a fragment isn't one.
+fn has_broken_escape(text: Str) -> Bool { text.cut('#').0.bytes.percent_decode() is none }
 
 test "a normal form is a valid URL, and is its own normal form" (
   start: Start,
@@ -65,6 +65,7 @@ test "a normal form is a valid URL, and is its own normal form" (
 ) {
   url = links.parse(start.text + joined(pieces)) catch _ { return }
   expect other.parse(text_for_other(url)) is not none
+  expect url.text().percent_decode() is not none
   expect links.normalize(url.text()) == url.text()
 }
 

@@ -36,7 +36,7 @@ static void expect_refused(links_Bytes address, links_Problem problem) {
 
 static void test_problems(void) {
   expect_refused((links_Bytes){NULL, 0}, links_Problem_no_scheme);
-  expect_refused(bytes("http://h/a?b#%"), links_Problem_bad_escape);
+  expect_refused(bytes("http://h/a?b%#c"), links_Problem_bad_escape);
   expect_refused((links_Bytes){(const uint8_t *)"a:b\0c", 5}, links_Problem_bad_character);
   expect_refused(bytes("http://ann@[::g]"), links_Problem_bad_address);
   expect_refused(bytes("http://ann@h:65536"), links_Problem_bad_port);
