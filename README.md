@@ -78,8 +78,12 @@ so read it to judge the proofs. In a meaning, `a` and `%61` are the same, and `/
 - An address or a link is refused just when that file says so. All others are accepted or repaired.
 - A refused address or link really has the problem that it's reported with. If it has several, any
   of them may be reported.
-- A link leads where section 5.2 says, from any page, with or without a host. That covers where it's
-  split, how the paths are merged, the dot segments, and which query is kept.
+- Every http, https, ws, wss or ftp URL has a host that isn't empty, and the host in its parts is
+  the one that's written in its normal form and its `page`.
+- Nothing in a fragment but a control character, so no stray `%`, gets an address or a link refused,
+  or changes its `page`.
+- A link that isn't refused leads where section 5.2 says, from any page, with or without a host.
+  That covers where it's split, how the paths are merged, the dot segments, and which query is kept.
 - The text that normalizing gives means what the whole address did, and the text that resolving
   gives means where the link leads. So an escaped slash stays escaped, and a port is left out only
   if it's the default of http, https, ws, wss or ftp.
