@@ -194,6 +194,7 @@ proof fn ipv6_characters(address: addr.Addr) {
 
     // The groups after it.
     prove every from in 0..=8 { has_only_address_characters(ip_joined(groups, from, 8)) } by {
+      // This is the same induction as above.
       groups_characters(groups, from, 8)
     }
   }
