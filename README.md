@@ -80,8 +80,8 @@ so read it to judge the proofs. In a meaning, `a` and `%61` are the same, and `/
   of them may be reported.
 - Every http, https, ws, wss or ftp URL has a host that isn't empty, and the host in its parts is
   the one that's written in its normal form and its `page`.
-- Nothing in a fragment but a control character, so no stray `%`, gets an address or a link refused,
-  or changes its `page`.
+- A fragment with no control character never gets an address or a link refused, and never changes
+  its `page`. That covers a stray `%`, as in `b.html#100%`.
 - A link that isn't refused leads where section 5.2 says, from any page, with or without a host.
   That covers where it's split, how the paths are merged, the dot segments, and which query is kept.
 - The text that normalizing gives means what the whole address did, and the text that resolving
