@@ -11,6 +11,9 @@
 7. A refused link is reported with a problem that it really has.
 8. Every http, https, ws, wss or ftp address that the library gives back has a host that isn't empty.
 9. A stray `%` in a fragment never gets a link refused, and never changes the page that it leads to.
+10. A key is a normal form, and is its own key under the same rules.
+11. Two URLs share a key just when they differ only in their fragments and in ways that the rules
+    allow. With no rules, the key is the page.
 
 ## Other rules
 - A link that isn't strictly RFC 3986 is repaired if it has only one reading, such as `my file.html`.
@@ -42,3 +45,12 @@
 - A written link that needs a path is the whole normal form if the page and the target have no host,
   and either path doesn't begin with a slash. So from `s:a/b`, it's `s:a/c` and not `c`.
 - A written link to another host is the normal form from `//` on, so it keeps the last slash of `//h/`.
+- In a text of rules, a CR with no LF after it, a form feed and a byte order mark are each part of a
+  word, so their line is bad. A comment may hold any bytes.
+- In a rule, a `*` is an ordinary character unless it ends a name after `drop`. So `site *.example.com`
+  lists no subdomain, and `drop a%2A` drops only the name `a%2A`.
+- A name in a rule may hold an escaped delimiter, so `drop a%3Db` is accepted. A backslash is accepted
+  after `drop`, as a query accepts it, and refused after `session` or `index`.
+- `index .` and `index ..` are accepted, and match nothing, since a normal form has no dot segments.
+- A `drop` applies to every URL on its hosts, even if it matches no parameter, so their empty
+  parameters still go. `=1` isn't empty: its name is, so it sorts first, and only `drop *` drops it.
