@@ -14,6 +14,7 @@ import ./src/paths
 import ./src/problem { Problem }
 import ./src/reference { Reference }
 import ./src/rfc
+import ./src/rules as site_rules { BadLine, Rules }
 
 // An absolute URL in normal form.
 pub type Url {
@@ -231,6 +232,37 @@ export fn Url.page(self) -> List<u8> {
   @add_hierarchy(edit out)
   add_component(edit out, '?', @query)
   out
+}
+
+// Reads a text of rules for keys, or refuses it with the number of its first bad line.
+export fn parse_rules(text: [u8]) -> Rules fails BadLine {
+  claim terminates
+
+  site_rules.parse(text)
+}
+
+// Returns one text for all the URLs that the rules call the same page. It's for a set of visited
+// pages, and not for fetching.
+export fn Url.key(self, rules: Rules) -> List<u8> {
+  claim terminates
+
+  @under(rules).page()
+}
+
+// Returns the URL whose normal form is the key.
+fn Url.under(self, rules: Rules) -> Url {
+  if @scheme is "http" | "https" and @authority is some(server) {
+    site = rules.site(server.host)
+    Url {
+      scheme: if site.is_secure() and server.port is none { copy "https".bytes } else { @scheme },
+      authority: Authority { ..server, host: site.host },
+      path: @path,
+      query: @query,
+      fragment: none,
+    }
+  } else {
+    Url { ..self, fragment: none }
+  }
 }
 
 // Returns the components.

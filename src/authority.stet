@@ -40,7 +40,7 @@ fn host_end(text: [u8]) -> Size {
   }
 }
 
-fn parse_host(text: [u8]) -> List<u8> fails Problem {
+pub fn parse_host(text: [u8]) -> List<u8> fails Problem {
   claim succeeds == rfc.is_readable_host(text)
   claim if fails problem { rfc.host_has_problem(text, problem) }
   claim if succeeds {

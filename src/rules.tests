@@ -1,0 +1,39 @@
+fn bad_line(text: [u8]) -> Int? {
+  _ = parse(text) catch bad { return bad.number }
+  none
+}
+
+test "blank lines and comments are ignored" {
+  expect bad_line(each("", "\n", " \t\r\n\n", "#", " \t#bogus = \x01\rsort a", "# é\n")) is none
+}
+
+test "a rule needs a known first word, and just the words that it takes" {
+  expect bad_line(each("bogus", "Secure", "%73ecure", "secure a", "secure # why", "site")) == 1
+}
+
+test "only spaces and tabs end a word, and only LF and CRLF end a line" {
+  expect bad_line(" \tsite \t a\tb \r\n\tsecure\t\nsecure") is none
+  expect bad_line(each("secure\r", "secure\r\r\n", "secure\rsecure", "\r", "site\x0ca")) == 1
+  expect bad_line(concat([[0xef, 0xbb, 0xbf], "secure"])) == 1
+}
+
+test "a host has to be one that a link could have, with nothing else" {
+  host = each("h:80", "h:", "ann@h", "@h", "h/", "//h", "h?", "h#", "#", "h%", "a\\b", "a<b")
+  expect bad_line("site {each("", "g ")}{host}") == 1
+}
+
+test "a host in brackets has to be an address" {
+  expect bad_line("site [::1] [V7.a:b] 192.0.2.7") is none
+  expect bad_line("site {each("[::g]", "[::1]:80", "[::1]]", "[::1", "[]", "[", "[1.2.3.4]")}") == 1
+}
+
+test "a host can't be named twice, however it's spelled" {
+  expect bad_line(each("site h H", "site h g %68", "site é %c3%a9")) == 1
+  expect bad_line("site g h\nsite i H") == 2
+  expect bad_line("site h h. 127.1 127.0.0.1") is none
+}
+
+test "the first bad line is reported, and every line counts" {
+  expect bad_line("site [::1]\n\nsite [0::1]\nbogus") == 3
+  expect bad_line("# why\r\n\r\n \nsecure\nbogus\nbogus\n") == 5
+}
