@@ -10,6 +10,7 @@ must not panic
 
 import ./src/authority { Authority, HostKind }
 import ./src/escapes
+import ./src/keys
 import ./src/paths
 import ./src/problem { Problem }
 import ./src/reference { Reference }
@@ -256,7 +257,7 @@ fn Url.under(self, rules: Rules) -> Url {
     Url {
       scheme: if site.is_secure() and server.port is none { copy "https".bytes } else { @scheme },
       authority: Authority { ..server, host: site.host },
-      path: @path,
+      path: keys.path(@path, site),
       query: @query,
       fragment: none,
     }

@@ -1,6 +1,7 @@
 // Reads a text of rules, which say what else makes two URLs one page on a site.
 
 import ./authority
+import ./escapes { Component }
 
 // A text of rules that was accepted.
 pub type Rules {
@@ -16,8 +17,12 @@ pub data BadLine { number: Int }
 
 type Section { first_host: List<u8>, rules: RuleSet = RuleSet {} }
 
-// What the rules in one part of the text add up to.
-type RuleSet { is_secure: Bool = false }
+// What the rules in one part of the text add up to. Names are in normal form.
+type RuleSet {
+  is_secure: Bool = false,
+  sessions: Set<List<u8>> = Set(),
+  indexes: Set<List<u8>> = Set(),
+}
 
 // The rules that apply to one host, and the host that its keys have.
 pub type Site { pub readonly host: [u8], everywhere: read RuleSet, own: read RuleSet }
@@ -54,9 +59,28 @@ fn Rules.add_section(edit self, words: [[u8]]) -> Bool {
 }
 
 fn RuleSet.add(edit self, keyword: [u8], words: [[u8]]) -> Bool {
-  if keyword != "secure" or not words.is_empty() { return false }
-  @is_secure = true
+  match keyword {
+    "secure" if words.is_empty() => @is_secure = true
+    "session" => @sessions.extend(parse_names(words, :path) else return false)
+    "index" => @indexes.extend(parse_names(words, :path) else return false)
+    else => return false
+  }
+
   true
+}
+
+// Returns none if there's no name, or a bad one.
+fn parse_names(words: [[u8]], component: Component) -> List<List<u8>>? {
+  if words.is_empty() { return none }
+
+  var names = List<List<u8>>()
+  for word in words {
+    if word.any(byte => byte is '/' | '?' | '#' | '&' | '=' | ';') { return none }
+    name = escapes.tidy(word, component) catch _ { return none }
+    names.push(name)
+  }
+
+  names
 }
 
 // Returns the rules for a host that's in normal form.
@@ -66,3 +90,11 @@ pub fn Rules.site(self, host: [u8]) -> Site {
 }
 
 pub fn Site.is_secure(self) -> Bool { @everywhere.is_secure or @own.is_secure }
+
+pub fn Site.is_session(self, name: [u8]) -> Bool {
+  @everywhere.sessions.has(name) or @own.sessions.has(name)
+}
+
+pub fn Site.is_index(self, segment: [u8]) -> Bool {
+  @everywhere.indexes.has(segment) or @own.indexes.has(segment)
+}

@@ -37,3 +37,19 @@ test "the first bad line is reported, and every line counts" {
   expect bad_line("site [::1]\n\nsite [0::1]\nbogus") == 3
   expect bad_line("# why\r\n\r\n \nsecure\nbogus\nbogus\n") == 5
 }
+
+test "a rule that takes names needs one" { expect bad_line(each("session", "index \t")) == 1 }
+
+test "a name can hold a delimiter only if it's escaped" {
+  rule = each("session", "index") + each(" ", " good ")
+  for byte in "/?#&=;".bytes {
+    expect bad_line("{rule}a{Char(byte)}b") == 1
+    expect bad_line("{rule}a%{byte.hex(2)}b") is none
+  }
+}
+
+test "a name is refused if its part of a link would refuse it" {
+  rule = each("session", "index")
+  expect bad_line("{rule} {each("50%", "%4g", "a\x00", "a\x7f", "a\rb", "a\\b")}") == 1
+  expect bad_line("{rule} é [] a:b@c . ..") is none
+}

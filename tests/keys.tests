@@ -43,3 +43,28 @@ test "no rule applies under another scheme" {
   address = each("ftp://b/", "ws://b/", "wss://b/", "httpx://b/", "mailto:ann@b", "s:/.//b")
   expect key("site a b\nsecure", "{address}#top") == address
 }
+
+fn path_key(path: Str) -> Text {
+  key("session s\nindex i\nsite h\nsession %74 x*\nindex é.html y* ..", "http://h{path}")
+    .trim_prefix("http://h")
+}
+
+test path_key {
+  "/a;s=1;t=2=3;s;s=/b;t" => "/a/b"
+  "/a;;s=1;"              => "/a;;"
+  "/;s=1/;s=1"            => "//"
+  "/s=1/s/s;s"            => "/s=1/s/s"
+  "/a;S=1;ss=1;v=s;s%3D1" => "/a;S=1;ss=1;v=s;s%3D1"
+  "/a;s=1%3Bv%2Fb"        => "/a"
+  "/.;s;t=1/%2e%2e;s"     => "/.;s;t=1/..;s"
+  "/..;s;v/...;s"         => "/..;v/..."
+  "/a?b;s=1/i"            => "/a?b;s=1/i"
+  "/i"                    => "/"
+  "/i/i"                  => "/i/"
+  "/a/%c3%a9.html;s=1?q"  => "/a/?q"
+  "/i;v"                  => "/i;v"
+  "/i/;s"                 => "/i/"
+  "/ai"                   => "/ai"
+  "/a;x*;x1/y1"           => "/a;x1/y1"
+  "/y*"                   => "/"
+}
