@@ -258,7 +258,7 @@ fn Url.under(self, rules: Rules) -> Url {
       scheme: if site.is_secure() and server.port is none { copy "https".bytes } else { @scheme },
       authority: Authority { ..server, host: site.host },
       path: keys.path(@path, site),
-      query: @query,
+      query: if @query is some(query) { keys.query(query, site) } else { none },
       fragment: none,
     }
   } else {

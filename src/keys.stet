@@ -22,4 +22,14 @@ fn without_sessions(segment: [u8], site: Site) -> List<u8> {
   if left is "." | ".." { segment } else { left }
 }
 
+// Returns the query without its dropped parameters, and sorted if the rules say so. Returns none if
+// they leave nothing of it.
+pub fn query(text: [u8], site: Site) -> List<u8>? {
+  if not site.has_drops() and not site.sorts() { return text }
+
+  var kept = text.split('&').filter(pair => not pair.is_empty() and not site.drops(name(pair)))
+  if site.sorts() { kept.sort_by(pair => name(pair)) }
+  if kept.is_empty() { none } else { kept.join("&") }
+}
+
 fn name(pair: [u8]) -> [u8] { pair.cut('=').0 }

@@ -2,6 +2,7 @@
 
 import ./authority
 import ./escapes { Component }
+import ./patterns { Patterns }
 
 // A text of rules that was accepted.
 pub type Rules {
@@ -22,6 +23,8 @@ type RuleSet {
   is_secure: Bool = false,
   sessions: Set<List<u8>> = Set(),
   indexes: Set<List<u8>> = Set(),
+  drops: Patterns = Patterns(),
+  sorts: Bool = false,
 }
 
 // The rules that apply to one host, and the host that its keys have.
@@ -63,6 +66,8 @@ fn RuleSet.add(edit self, keyword: [u8], words: [[u8]]) -> Bool {
     "secure" if words.is_empty() => @is_secure = true
     "session" => @sessions.extend(parse_names(words, :path) else return false)
     "index" => @indexes.extend(parse_names(words, :path) else return false)
+    "drop" => @drops.extend(parse_names(words, :query) else return false)
+    "sort" if words.is_empty() => @sorts = true
     else => return false
   }
 
@@ -98,3 +103,11 @@ pub fn Site.is_session(self, name: [u8]) -> Bool {
 pub fn Site.is_index(self, segment: [u8]) -> Bool {
   @everywhere.indexes.has(segment) or @own.indexes.has(segment)
 }
+
+pub fn Site.has_drops(self) -> Bool { not (@everywhere.drops.is_empty() and @own.drops.is_empty()) }
+
+pub fn Site.drops(self, name: [u8]) -> Bool {
+  @everywhere.drops.matches(name) or @own.drops.matches(name)
+}
+
+pub fn Site.sorts(self) -> Bool { @everywhere.sorts or @own.sorts }

@@ -9,6 +9,7 @@ test "blank lines and comments are ignored" {
 
 test "a rule needs a known first word, and just the words that it takes" {
   expect bad_line(each("bogus", "Secure", "%73ecure", "secure a", "secure # why", "site")) == 1
+  expect bad_line(each("Sort", "sort a", "drop", "drop a=1", "drop a # why", "index a/b")) == 1
 }
 
 test "only spaces and tabs end a word, and only LF and CRLF end a line" {
@@ -41,7 +42,7 @@ test "the first bad line is reported, and every line counts" {
 test "a rule that takes names needs one" { expect bad_line(each("session", "index \t")) == 1 }
 
 test "a name can hold a delimiter only if it's escaped" {
-  rule = each("session", "index") + each(" ", " good ")
+  rule = each("session", "index", "drop") + each(" ", " good ")
   for byte in "/?#&=;".bytes {
     expect bad_line("{rule}a{Char(byte)}b") == 1
     expect bad_line("{rule}a%{byte.hex(2)}b") is none
@@ -52,4 +53,6 @@ test "a name is refused if its part of a link would refuse it" {
   rule = each("session", "index")
   expect bad_line("{rule} {each("50%", "%4g", "a\x00", "a\x7f", "a\rb", "a\\b")}") == 1
   expect bad_line("{rule} é [] a:b@c . ..") is none
+  expect bad_line("drop {each("50%", "%4*", "%*", "a\x00*", "a\x7f")}") == 1
+  expect bad_line("drop a\\b * ** é*") is none
 }

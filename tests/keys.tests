@@ -68,3 +68,89 @@ test path_key {
   "/a;x*;x1/y1"           => "/a;x1/y1"
   "/y*"                   => "/"
 }
+
+test "only a final star in a dropped name matches any ending" {
+  expect key("drop *", "http://h/index.html?b&&a#x") == "http://h/index.html"
+  expect key("drop *", "http://h/?=1&=") == "http://h/"
+  expect key("drop ab* abcd* b*", "http://h/?a&ab&abc=1&cab&b2&a=b") == "http://h/?a&cab&a=b"
+  expect key("drop a*b c**", "http://h/?axb&a*b&a*bc&c&c*&c*d") == "http://h/?axb&a*bc&c"
+  expect key("drop a%2a", "http://h/?a&ab&a*&a%2A") == "http://h/?a&ab&a*"
+}
+
+test "a dropped name is tidied as a query is" {
+  expect key("drop f[]", "http://h/?f%5b%5d=1&f[]=2&f=3") == "http://h/?f=3"
+  expect key("drop é*", "http://h/?%c3%a9a&è") == "http://h/?%C3%A8"
+}
+
+test "empty parameters go just where a drop or a sort applies" {
+  rules = "site a\ndrop x\nsite b\ndrop x*\nsite c\nsort\nsite d\nindex x\nsession x"
+  host = each("a", "b", "c")
+  expect key(rules, "http://{host}/?&=&&q&") == "http://{host}/?=&q"
+  expect key(rules, "http://{host}/?{each("", "&&")}") == "http://{host}/"
+  address = "http://{each("d", "e")}/?{each("", "&x&&q&")}"
+  expect key(rules, address) == address
+}
+
+test "parameters with equal names keep their order in a long query too" {
+  values = List.filled_by(300, at => 300 - at)
+  mixed = values.map(value => "b={value}&a={value}").join("&")
+  sorted = (values.map(value => "a={value}") + values.map(value => "b={value}")).join("&")
+  expect key("sort", "http://h/?{mixed}") == "http://h/?{sorted}"
+}
+
+const shop = """
+  # every site
+  drop utm_* fbclid
+
+  site example.com WWW.Example.com
+    secure
+    index index.html default.aspx
+    session jsessionid
+    drop %73id
+    sort
+  """
+
+test "the everyday spellings of a shop's page share a key, and keep their own pages" {
+  (address, page) = each(
+    ("https://example.com/shop/?cat=2&page=3", "https://example.com/shop/?cat=2&page=3"),
+    ("https://example.com/shop/?page=3&&cat=2&#top", "https://example.com/shop/?page=3&&cat=2&"),
+    (
+      "HTTP://www.example.com:80/shop/index.html?utm_source=news&page=3&sid=9&cat=2",
+      "http://www.example.com/shop/index.html?utm_source=news&page=3&sid=9&cat=2",
+    ),
+    (
+      "https://example.com/shop/default.aspx;jsessionid=A1?cat=2&fbclid&page=3&utm_=",
+      "https://example.com/shop/default.aspx;jsessionid=A1?cat=2&fbclid&page=3&utm_=",
+    ),
+  )
+
+  expect key(shop, address) == "https://example.com/shop/?cat=2&page=3"
+  expect links.parse(address).page() == page
+  expect links.normalize(address) == page + (if address.has('#') { "#top" } else { "" })
+}
+
+test "where the shop's rules apply" {
+  expect key(shop, "http://shop.example.com/index.html?z=1&utm_id=4&sid=2")
+    == "http://shop.example.com/index.html?z=1&sid=2"
+  expect key(shop, "http://other.example/a?") == "http://other.example/a"
+  expect key(shop, "http://ann@www.example.com:443/index.html") == "http://ann@example.com:443/"
+  expect key(shop, "ftp://www.example.com/index.html?utm_id=4#x")
+    == "ftp://www.example.com/index.html?utm_id=4"
+}
+
+test "the shop's queries" {
+  expect key(shop, "https://example.com/?b=2&a-b=1&a=9&B&a=1&a=9&a&a=")
+    == "https://example.com/?B&a=9&a=1&a=9&a&a=&a-b=1&b=2"
+  expect key(shop, "https://example.com/?x=1%26sid=2&sid%3D3&SID=4&s%69d=5&side=6")
+    == "https://example.com/?SID=4&sid%3D3&side=6&x=1%26sid=2"
+}
+
+test "the shop's paths" {
+  expect key(shop, "https://example.com/a;v=1;jsessionid=X;w/b;jsessionid;jsessionid=Y")
+    == "https://example.com/a;v=1;w/b"
+  expect key(shop, "https://example.com/a/..;jsessionid=X/b;jsessionid=X")
+    == "https://example.com/a/..;jsessionid=X/b"
+  address = "https://example.com/"
+    + each("jsessionid=X/a%3Bjsessionid=X", "index.html/a%2Findex.html", "Index.html")
+  expect key(shop, address) == address
+}

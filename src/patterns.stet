@@ -1,0 +1,32 @@
+// A set of names, in which a final `*` matches any ending.
+
+pub type Patterns {
+  whole: Set<List<u8>>,
+  // What comes before each final `*`. A name is looked up once for each of their sizes, so a long
+  // query is still quick under thousands of them.
+  prefixes: Set<List<u8>>,
+  prefix_sizes: Set<Size>,
+}
+
+pub fn Patterns.new() -> Patterns {
+  Patterns { whole: Set(), prefixes: Set(), prefix_sizes: Set() }
+}
+
+pub fn Patterns.extend(edit self, patterns: [List<u8>]) {
+  for pattern in patterns { @add(pattern) }
+}
+
+fn Patterns.add(edit self, pattern: [u8]) {
+  if pattern.strip_suffix("*") is some(prefix) {
+    @prefixes.add(prefix)
+    @prefix_sizes.add(prefix.size)
+  } else {
+    @whole.add(pattern)
+  }
+}
+
+pub fn Patterns.is_empty(self) -> Bool { @whole.is_empty() and @prefixes.is_empty() }
+
+pub fn Patterns.matches(self, name: [u8]) -> Bool {
+  @whole.has(name) or @prefix_sizes.any(size => size <= name.size and @prefixes.has(name[..size]))
+}
