@@ -50,3 +50,53 @@ repeat() { yes "$1" | head -n 1000000 | tr -d '\n'; }
 } >expected
 timeout 30 ./resolve http://h/ <long >out
 cmp expected out
+
+# With a file of rules, each link's key is a third column.
+cat >shop.rules <<'END'
+# every site
+drop utm_* fbclid
+
+site example.com WWW.Example.com
+  secure
+  index index.html default.aspx
+  session jsessionid
+  drop %73id
+  sort
+END
+follow() { echo 'index.html?sid=1#top' | ./resolve http://www.example.com/shop/a.html "$@" >out 2>errors; }
+columns=$(printf '%s\t%s' 'http://www.example.com/shop/index.html?sid=1' 'index.html?sid=1#top')
+follow shop.rules
+printf '%s\t%s\n' "$columns" https://example.com/shop/ | diff - out
+follow /dev/null
+printf '%s\t%s\n' "$columns" 'http://www.example.com/shop/index.html?sid=1' | diff - out
+follow
+printf '%s\n' "$columns" | diff - out
+
+# If the rules are refused or unreadable, no link is printed.
+expect_stop() {
+  status=0
+  follow "$1" || status=$?
+  test "$status" = 2
+  test ! -s out
+  echo "$1: $2" | diff - errors
+}
+printf 'site [::1]\n\nsite [0::1]\nbogus\n' >bad.rules
+expect_stop bad.rules "line 3 isn't a valid rule"
+printf 'sort\nsecure\0\n' >zero.rules
+expect_stop zero.rules "line 2 isn't a valid rule"
+expect_stop missing.rules "can't read the rules: No such file or directory"
+expect_stop . "can't read the rules: Is a directory"
+
+# A million parameters in falling order.
+{ printf '?'; seq -f 'p%07.0f=1' 1000000 -1 1 | paste -sd '&' -; } >long
+{ printf 'https://example.com/?'; seq -f 'p%07.0f=1' 1 1000000 | paste -sd '&' -; } >expected
+timeout 10 ./resolve http://example.com/ shop.rules <long >out
+cut -f 3 out | cmp expected -
+
+# 200,000 links over 20,000 sections.
+seq 20000 | sed 's/.*/site h&.example www.h&.example\nsecure\nindex i&.html\ndrop s& utm_*\nsort/' >many.rules
+for round in $(seq 10); do seq 20000; done >numbers
+sed 's|.*|http://www.h&.example/a/i&.html?z=1\&s&=2\&utm_id=3\&s0=4|' numbers >links
+sed 's|.*|https://h&.example/a/?s0=4\&z=1|' numbers >expected
+timeout 10 ./resolve http://h/ many.rules <links >out
+cut -f 3 out | cmp expected -

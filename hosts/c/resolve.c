@@ -1,6 +1,8 @@
 // Takes a page's address as its argument, and the links on that page on standard input, one to a
 // line. For each link it prints the page to fetch, a tab, and a short way to write the link.
+// If a second argument names a file of rules, another tab and the link's key follow.
 #define _POSIX_C_SOURCE 200809L
+#include <errno.h>
 #include <stdio.h>
 #include <stdlib.h>
 #include <string.h>
@@ -17,15 +19,57 @@ static void print_and_free(links_U8List text, char end) {
   links_drop_U8List(&text);
 }
 
+// Returns the rest of the file, which may be a pipe, or NULL with the reason in errno.
+static uint8_t *read_all(FILE *file, size_t *size) {
+  uint8_t *text = NULL;
+  *size = 0;
+  for (size_t capacity = 4096;; capacity *= 2) {
+    uint8_t *larger = realloc(text, capacity);
+    if (larger == NULL) break;
+    text = larger;
+    *size += fread(text + *size, 1, capacity - *size, file);
+    if (ferror(file)) break;
+    if (feof(file)) return text;
+  }
+  free(text);
+  return NULL;
+}
+
+// Says why, and returns false, if the file is unreadable or refused.
+static bool read_rules(const char *path, links_Rules *rules) {
+  size_t size = 0;
+  FILE *file = fopen(path, "rb");
+  uint8_t *text = file == NULL ? NULL : read_all(file, &size);
+  if (text == NULL) fprintf(stderr, "%s: can't read the rules: %s\n", path, strerror(errno));
+  if (file != NULL) fclose(file);
+  if (text == NULL) return false;
+
+  links_RulesOrBadLine parsed = links_parse_rules((links_Bytes){text, size});
+  free(text);
+  if (parsed.kind == links_RulesOrBadLine_failed) {
+    fprintf(stderr, "%s: line %lld isn't a valid rule\n", path, (long long)parsed.failed.number);
+    return false;
+  }
+  *rules = parsed.ok;
+  return true;
+}
+
 int main(int argc, char **argv) {
-  if (argc != 2) {
-    fputs("usage: resolve PAGE < LINKS\n", stderr);
+  if (argc != 2 && argc != 3) {
+    fputs("usage: resolve PAGE [RULES] < LINKS\n", stderr);
     return 2;
   }
 
   links_UrlOrProblem page = links_parse((links_Bytes){(const uint8_t *)argv[1], strlen(argv[1])});
   if (page.kind == links_UrlOrProblem_failed) {
     report("page", page.failed);
+    return 2;
+  }
+
+  bool has_rules = argc == 3;
+  links_Rules rules;
+  if (has_rules && !read_rules(argv[2], &rules)) {
+    links_drop_Url(&page.ok);
     return 2;
   }
 
@@ -45,7 +89,8 @@ int main(int argc, char **argv) {
     }
 
     print_and_free(links_Url_page(&target.ok), '\t');
-    print_and_free(links_Url_link_to(&page.ok, &target.ok), '\n');
+    print_and_free(links_Url_link_to(&page.ok, &target.ok), has_rules ? '\t' : '\n');
+    if (has_rules) print_and_free(links_Url_key(&target.ok, &rules), '\n');
     links_drop_Url(&target.ok);
   }
 
@@ -54,6 +99,7 @@ int main(int argc, char **argv) {
     status = 2;
   }
   free(line);
+  if (has_rules) links_drop_Rules(&rules);
   links_drop_Url(&page.ok);
   return status;
 }
