@@ -2,6 +2,7 @@
 #undef NDEBUG
 #include <assert.h>
 #include <pthread.h>
+#include <stdio.h>
 #include <stdlib.h>
 #include <string.h>
 #include "links.h"
@@ -144,9 +145,82 @@ static void test_threads_share_a_page(void) {
   links_drop_Url(&page);
 }
 
+static links_Rules accepted(links_Bytes text) {
+  links_RulesOrBadLine result = links_parse_rules(text);
+  assert(result.kind == links_RulesOrBadLine_ok);
+  return result.ok;
+}
+
+static void expect_key(const links_Rules *rules, const char *address, const char *expected) {
+  links_Url url = ok(links_parse(bytes(address)));
+  expect_and_free(links_Url_key(&url, rules), expected);
+  links_drop_Url(&url);
+}
+
+#define EACH_RULE "drop utm_*\nsite h www.h\nsecure\nindex i\nsession s\ndrop sid\nsort"
+
+static void expect_each_rule(const links_Rules *rules) {
+  expect_key(rules, "http://www.h/a;s=1/i?z&utm_id=2&sid&b#top", "https://h/a/?b&z");
+  expect_key(rules, "http://other/a;s=1/i?z&utm_id=2&sid&b#top", "http://other/a;s=1/i?z&sid&b");
+}
+
+static void test_keys(void) {
+  char text[] = EACH_RULE;
+  links_Rules rules = accepted(bytes(text));
+  memset(text, 0, sizeof text);  // Rules keep nothing of the caller's.
+  expect_each_rule(&rules);
+  links_drop_Rules(&rules);
+
+  rules = accepted((links_Bytes){NULL, 0});
+  expect_key(&rules, "http://h/i?b&&a#x", "http://h/i?b&&a");
+  links_drop_Rules(&rules);
+
+  links_RulesOrBadLine refused = links_parse_rules(bytes(EACH_RULE "\nsite g H"));
+  assert(refused.kind == links_RulesOrBadLine_failed && refused.failed.number == 8);
+}
+
+static void *ask_for_keys(void *rules) {
+  for (int round = 0; round < 2000; round++) expect_each_rule(rules);
+  return NULL;
+}
+
+static void test_threads_share_rules(void) {
+  enum { THREADS = 4 };
+  links_Rules rules = accepted(bytes(EACH_RULE));
+  pthread_t threads[THREADS];
+  for (int i = 0; i < THREADS; i++) assert(pthread_create(&threads[i], NULL, ask_for_keys, &rules) == 0);
+  for (int i = 0; i < THREADS; i++) assert(pthread_join(threads[i], NULL) == 0);
+  links_drop_Rules(&rules);
+}
+
+// This would run out of time if each piece of a link were tried against each name, if the rules for
+// every host were copied into each section, or if a sort read all of a long name for each comparison.
+static void test_long_link_under_many_rules(void) {
+  enum { NAMES = 100000, COUNT = 1000000 };
+  char *text = calloc(20, COUNT), *expected = calloc(20, COUNT);
+  assert(text != NULL && expected != NULL);
+  char *end = text;
+  for (int i = 0; i < NAMES; i++) end += sprintf(end, "drop d%d p%d_*\nsession s%d\n", i, i, i);
+  for (int i = 0; i < NAMES; i++) end += sprintf(end, "site h%d\nsort\n", i);
+  links_Rules rules = accepted(bytes(text));
+
+  end = append(append(text, "http://h7/a", 1), ";s7;v", COUNT);
+  end = append(append(end, "?", 1), "z", 4 * COUNT);
+  *append(end, "&p7_x&q", COUNT) = 0;
+  end = append(append(expected, "http://h7/a", 1), ";v", COUNT);
+  end = append(append(end, "?", 1), "q&", COUNT);
+  append(end, "z", 4 * COUNT);
+  expect_key(&rules, text, expected);
+
+  links_drop_Rules(&rules);
+  free(expected);
+  free(text);
+}
+
 static void use_each_allocating_call(void) {
   test_normal_form();
   test_parts();
+  test_keys();
   links_Url page = ok(links_parse(bytes("http://ann@h/a/b/c?q")));
   links_Url target = ok(links_Url_resolve(&page, bytes("../d e?r#f")));
   expect_and_free(links_Url_page(&target), "http://ann@h/a/d%20e?r");
@@ -184,5 +258,8 @@ int main(void) {
   test_absent_parts_and_ipv4();
   test_long_page();
   test_threads_share_a_page();
+  test_keys();
+  test_threads_share_rules();
+  test_long_link_under_many_rules();
   test_each_allocation_may_fail();
 }
