@@ -1,0 +1,155 @@
+// Compares keys with a slow model, under generated rules. The model is given the rules and the URL
+// in pieces, so it shares none of the library's cutting or tidying.
+
+import /links
+
+// There are only a few of each, so that rules and URLs often meet.
+table Name | written: Str | normal: Str {
+  a        | "a"          | "a"
+  escaped  | "%61"        | "a"
+  capital  | "A"          | "A"
+  longer   | "a-[]"       | "a-%5B%5D"
+  equals   | "a%3d"       | "a%3D"
+  a_star   | "a*"         | "a*"
+  star     | "*"          | "*"
+  dot      | "."          | "."
+}
+
+table Host | written: Str | normal: Str {
+  h        | "h"          | "h"
+  capital  | "H"          | "h"
+  www      | "www.h"      | "www.h"
+  ipv6     | "[0::1]"     | "[::1]"
+}
+
+type Rule = secure | sort | session(Name) | index(Name) | drop(Name)
+type FewRules = List<Rule> where it.size <= 3  // More for every host would hide a section's own.
+type Section { hosts: List<Host>, rules: List<Rule> }
+
+// A parameter, or a piece of a segment. With no name and no value, it's empty.
+type Pair { name: Name?, value: u8? }
+type Segment { first: Name?, pieces: List<Pair> }
+type Address { is_https: Bool, host: Host, has_port: Bool, path: List<Segment>, query: List<Pair>? }
+
+fn Pair.normal_name(self) -> Str { @name?.normal else "" }
+
+fn Pair.ending(self) -> Text {
+  if @value is some(value) { "={value}" } else { "" }
+}
+
+fn Pair.normal(self) -> Text { @normal_name() + @ending() }
+fn Pair.written(self) -> Text { (@name?.written else "") + @ending() }
+
+fn Segment.normal(self) -> Text {
+  (@first?.normal else "") + @pieces.map(piece => ";{piece.normal()}").join("")
+}
+
+fn Segment.written(self) -> Text {
+  (@first?.written else "") + @pieces.map(piece => ";{piece.written()}").join("")
+}
+
+fn Address.port(self) -> Str {
+  if @has_port { ":81" } else { "" }
+}
+
+fn Address.written(self) -> Text {
+  path = @path.map(segment => segment.written()).join("/")
+  query = @query.map(pairs => "?" + pairs.map(pair => pair.written()).join("&")) else ""
+  "{if @is_https { "https" } else { "http" }}://ann@{@host.written}{@port()}/{path}{query}#top"
+}
+
+fn Rule.line(self) -> Text {
+  match self {
+    :secure => "secure\n"
+    :sort => " sort\r\n"
+    :session(name) => "session\t{name.written}\n"
+    :index(name) => "index other {name.written}\n\n"
+    :drop(name) => "drop {name.written} other\n# why\n"
+  }
+}
+
+fn Rule.drops(self, pair: Pair) -> Bool {
+  :drop(name) = self else return false
+  match name {
+    :star => true
+    :a_star => pair.normal_name().starts_with("a")
+    else => pair.normal_name() == name.normal
+  }
+}
+
+fn model_segment(segment: Segment, is_last: Bool, rules: [Rule]) -> Text {
+  pieces = segment.pieces.filter(piece => {
+    not rules.any(rule => rule is :session(name) and name.normal == piece.normal_name())
+  })
+
+  left = Segment { ..segment, pieces }.normal()
+  if left == "." { return segment.normal() }
+  if is_last and rules.any(rule => rule is :index(name) and name.normal == left) {
+    ""
+  } else {
+    left
+  }
+}
+
+fn model_path(segments: [Segment], rules: [Rule]) -> Text {
+  var path = "/"
+  for at, segment in segments {
+    if segment.normal() == "." { continue }  // The normal form has already lost it.
+    is_last = at == segments.size - 1
+    path.add(model_segment(segment, is_last, rules))
+    if not is_last { path.add("/") }
+  }
+
+  path
+}
+
+fn model_query(pairs: [Pair], rules: [Rule]) -> Text {
+  if not rules.any(rule => rule is :sort | :drop(_)) {
+    return "?" + pairs.map(pair => pair.normal()).join("&")
+  }
+
+  var kept = List<Pair>()
+  for pair in pairs {
+    if pair.normal().is_empty() or rules.any(rule => rule.drops(pair)) { continue }
+    later = kept.find_where(other => rules.has(:sort) and other.normal_name() > pair.normal_name())
+    kept.insert(later else kept.size, pair)
+  }
+
+  if kept.is_empty() { "" } else { "?" + kept.map(pair => pair.normal()).join("&") }
+}
+
+test "a key is the model's, is a normal form, and is its own key" (
+  everywhere: FewRules,
+  sections: List<Section>,
+  addresses: List<Address>,
+) {
+  // A host can only be listed once.
+  var text = everywhere.map(rule => rule.line()).join("")
+  var listed = Set<Text>(), written = List<Section>()
+  for section in sections {
+    hosts = section.hosts.filter(host => listed.add(host.normal))
+    if hosts.is_empty() { continue }
+    text.add("site {hosts.map(host => host.written).join(" ")}\n")
+    for rule in section.rules { text.add(rule.line()) }
+    written.push(Section { ..section, hosts })
+  }
+
+  parsed = links.parse_rules(text)
+  for address in addresses {
+    var rules: List<Rule> = copy everywhere, host = address.host
+    for section in written {
+      if not section.hosts.any(other => other.normal == address.host.normal) { continue }
+      rules.extend(section.rules)
+      host = section.hosts[0]
+    }
+
+    is_https = address.is_https or (rules.has(:secure) and not address.has_port)
+    origin = "{if is_https { "https" } else { "http" }}://ann@{host.normal}{address.port()}"
+    query = address.query.map(pairs => model_query(pairs, rules)) else ""
+
+    key = links.parse(address.written()).key(parsed)
+    expect key.utf8_lossy() == origin + model_path(address.path, rules) + query
+    expect links.normalize(key) == key
+    expect links.parse(key).key(parsed) == key
+  }
+}
