@@ -254,6 +254,7 @@ export fn Url.key(self, rules: Rules) -> List<u8> {
 fn Url.under(self, rules: Rules) -> Url {
   if @scheme is "http" | "https" and @authority is some(server) {
     site = rules.site(server.host)
+    proof keys.path_stays_normal(@path, site)
     Url {
       scheme: if site.is_secure() and server.port is none { copy "https".bytes } else { @scheme },
       authority: Authority { ..server, host: site.host },
@@ -475,4 +476,8 @@ pub proof fn what_is_written_is_printable(page: Url, target: Url) {
   claim is_printable(page.link_to(target))
 
   spells_printably(target)
+}
+
+pub proof fn a_key_is_a_normal_form(url: Url, rules: Rules) {
+  claim normalize(url.key(rules)) == url.key(rules)
 }

@@ -159,7 +159,7 @@ pub spec fn Authority.is_normal(self) -> Bool {
     and if @userinfo is some(text) { escapes.is_tidy(text, :userinfo) } else { true }
 }
 
-spec fn is_normal_host(host: [u8]) -> Bool {
+pub spec fn is_normal_host(host: [u8]) -> Bool {
   if not host.starts_with("[") { return escapes.is_tidy(host, :host) }
   if not host.ends_with("]") { return false }
   inside = host[1..host.size - 1]

@@ -7,6 +7,7 @@ pub type Patterns {
   prefixes: Set<List<u8>>,
   prefix_sizes: Set<Size>,
 }
+  claim every prefix in @prefixes { @prefix_sizes.has(prefix.size) }
 
 pub fn Patterns.new() -> Patterns {
   Patterns { whole: Set(), prefixes: Set(), prefix_sizes: Set() }
@@ -28,5 +29,11 @@ fn Patterns.add(edit self, pattern: [u8]) {
 pub fn Patterns.is_empty(self) -> Bool { @whole.is_empty() and @prefixes.is_empty() }
 
 pub fn Patterns.matches(self, name: [u8]) -> Bool {
+  claim result == @covers(name)
+
   @whole.has(name) or @prefix_sizes.any(size => size <= name.size and @prefixes.has(name[..size]))
+}
+
+pub spec fn Patterns.covers(self, name: [u8]) -> Bool {
+  @whole.has(name) or any prefix in @prefixes { name.starts_with(prefix) }
 }

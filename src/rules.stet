@@ -12,6 +12,10 @@ pub type Rules {
   // For each host that's listed, the position of its section.
   listed: Map<List<u8>, Int> = Map(),
 }
+  claim every host, at in @listed {
+    0 <= at < @sections.size and authority.is_normal_host(host) and host.size > 0
+  }
+  claim every at, section in @sections { @listed.get(section.first_host) == at }
 
 // Why a text of rules was refused. Lines are counted from 1.
 pub data BadLine { number: Int }
@@ -45,12 +49,16 @@ pub fn parse(text: [u8]) -> Rules fails BadLine {
 
 // Adds one line's rule, or returns false if the line is bad.
 fn Rules.add(edit self, keyword: [u8], words: [[u8]]) -> Bool {
+  proved require every word in words { word.size > 0 }
+
   if keyword == "site" { return @add_section(words) }
   if @sections.is_empty() { return @everywhere.add(keyword, words) }
   @sections[@sections.size - 1].rules.add(keyword, words)
 }
 
 fn Rules.add_section(edit self, words: [[u8]]) -> Bool {
+  proved require every word in words { word.size > 0 }
+
   for at, word in words {
     host = authority.parse_host(word) catch _ { return false }
     if @listed.has(host) { return false }
@@ -107,7 +115,23 @@ pub fn Site.is_index(self, segment: [u8]) -> Bool {
 pub fn Site.has_drops(self) -> Bool { not (@everywhere.drops.is_empty() and @own.drops.is_empty()) }
 
 pub fn Site.drops(self, name: [u8]) -> Bool {
+  claim result == @names_dropped(name)
+
   @everywhere.drops.matches(name) or @own.drops.matches(name)
 }
 
 pub fn Site.sorts(self) -> Bool { @everywhere.sorts or @own.sorts }
+
+// The rest of this file is only for the proofs.
+
+pub spec fn Site.names_session(self, name: [u8]) -> Bool {
+  @everywhere.sessions.has(name) or @own.sessions.has(name)
+}
+
+pub spec fn Site.names_index(self, name: [u8]) -> Bool {
+  @everywhere.indexes.has(name) or @own.indexes.has(name)
+}
+
+pub spec fn Site.names_dropped(self, name: [u8]) -> Bool {
+  @everywhere.drops.covers(name) or @own.drops.covers(name)
+}
