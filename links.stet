@@ -3,7 +3,7 @@
 // Text goes in and out as bytes, since a link from a page needn't be valid UTF-8. What comes out
 // is always printable ASCII.
 
-part proofs/normal_form, proofs/written_links
+part proofs/normal_form, proofs/written_links, proofs/shared_keys
 
 // A panic would abort the caller's whole process.
 must not panic
@@ -246,12 +246,15 @@ export fn parse_rules(text: [u8]) -> Rules fails BadLine {
 // pages, and not for fetching.
 export fn Url.key(self, rules: Rules) -> List<u8> {
   claim terminates
+  claim parse(result).is_key_of(self, rules)
 
   @under(rules).page()
 }
 
 // Returns the URL whose normal form is the key.
 fn Url.under(self, rules: Rules) -> Url {
+  claim result.is_key_of(self, rules)
+
   if @scheme is "http" | "https" and @authority is some(server) {
     site = rules.site(server.host)
     proof keys.path_stays_normal(@path, site)
@@ -390,6 +393,37 @@ spec fn Url.spelled_path(self) -> [u8] {
   if @authority is none { paths.without_authority(@path) } else { @path }
 }
 
+// Whether this is what the rules make of the URL.
+spec fn Url.is_key_of(self, url: Url, rules: Rules) -> Bool {
+  if url.scheme is not "http" | "https" { return self == Url { ..url, fragment: none } }
+  given = url.authority else return false
+  site = rules.site(given.host)
+  (if site.is_secure() and given.port is none { @scheme == "https" } else { @scheme == url.scheme })
+    and @authority is some(server)
+    and server.userinfo == given.userinfo
+    and server.host == site.host
+    and server.port == given.port
+    and @path == keys.kept_segments(url.path, site).join("/")
+    and keys.is_key_of_query(@query, url.query, site)
+    and @fragment is none
+}
+
+spec fn differ_only_as_allowed(a: Url, b: Url, rules: Rules) -> Bool {
+  if a.scheme is not "http" | "https" or b.scheme is not "http" | "https" {
+    return Url { ..a, fragment: none } == Url { ..b, fragment: none }
+  }
+
+  first = a.authority else return false
+  second = b.authority else return false
+  site = rules.site(first.host)
+  (a.scheme == b.scheme or (site.is_secure() and first.port is none))
+    and first.userinfo == second.userinfo
+    and (first.host == second.host or rules.lists_together(first.host, second.host))
+    and first.port == second.port
+    and keys.kept_segments(a.path, site) == keys.kept_segments(b.path, site)
+    and keys.queries_match(a.query, b.query, site)
+}
+
 spec fn is_printable(text: [u8]) -> Bool {
   every byte in text { '!' <= byte <= '~' }
 }
@@ -480,4 +514,24 @@ pub proof fn what_is_written_is_printable(page: Url, target: Url) {
 
 pub proof fn a_key_is_a_normal_form(url: Url, rules: Rules) {
   claim normalize(url.key(rules)) == url.key(rules)
+}
+
+pub proof fn a_key_is_its_own_key(url: Url, rules: Rules) {
+  claim parse(url.key(rules)).key(rules) == url.key(rules)
+
+  if url.under(rules) returns once and once.under(rules) returns twice {
+    is_its_own_key(url, once, rules)
+    has_one_key(once, once, twice, rules)
+  }
+}
+
+// So the checker visits a page once however its site spells it, and skips no other page.
+pub proof fn keys_match_just_when_the_rules_allow(a: Url, b: Url, rules: Rules) {
+  claim (a.key(rules) == b.key(rules)) == differ_only_as_allowed(a, b, rules)
+
+  if a.under(rules) returns first and b.under(rules) returns second {
+    share_a_key(a, first, b, second, rules)
+    pages_match_just_when_meanings_do(first, second)
+    has_one_spelling(first, second)
+  }
 }

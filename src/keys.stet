@@ -1,7 +1,7 @@
 // Leaves out of a URL's components what its site's rules say makes no difference. They're in normal
 // form, where an escaped delimiter is still escaped, so they can be cut at the delimiter's byte.
 
-part proofs/cutting, proofs/normal_keys
+part proofs/cutting, proofs/normal_keys, proofs/equal_keys
 
 import ./escapes { Component, is_tidy }
 import ./paths
@@ -31,29 +31,16 @@ fn without_sessions(segment: [u8], site: Site) -> List<u8> {
 // Returns the query without its dropped parameters, and sorted if the rules say so. Returns none if
 // they leave nothing of it.
 pub fn query(text: [u8], site: Site) -> List<u8>? {
-  spec wanted = kept_parameters(text, site)
-
-  claim if not site.has_drops() and not site.sorts() {
-    result == text
-  } else if result is some(joined) {
-    if site.sorts() {
-      is_sorted_from(joined.parts('&'), wanted)
-    } else {
-      joined.parts('&') == wanted
-    }
-  } else {
-    wanted.size == 0
-  }
-
+  claim is_key_of_query(result, text, site)
   claim if is_tidy(text, :query) and result is some(joined) { is_tidy(joined, :query) }
 
   if not site.has_drops() and not site.sorts() { return text }
 
   var kept = text.split('&').filter(pair => not pair.is_empty() and not site.drops(name(pair)))
-  prove kept == wanted
+  prove kept == kept_parameters(text, site)
   if site.sorts() {
     kept.sort_by(pair => name(pair))
-    prove is_sorted_from(kept, wanted)
+    prove is_sorted_from(kept, kept_parameters(text, site))
   }
 
   proof parameters_read_back(text, site, kept)
@@ -94,4 +81,21 @@ spec fn is_named_before(a: [u8], b: [u8]) -> Bool { name_of(a).less(name_of(b)) 
 // Whether these are just the given parameters, ordered by name, and otherwise as they were.
 pub spec fn is_sorted_from(sorted: [[u8]], given: [[u8]]) -> Bool {
   sorted.sorted(is_named_before) and keeps_ties(sorted, given, is_named_before)
+}
+
+pub spec fn is_key_of_query(key: [u8]?, text: [u8]?, site: Site) -> Bool {
+  if not site.has_drops() and not site.sorts() { return key == text }
+  kept = kept_parameters(text else [], site)
+  joined = key else return kept.size == 0
+  if site.sorts() { is_sorted_from(joined.parts('&'), kept) } else { joined.parts('&') == kept }
+}
+
+// Whether two queries differ only in ways that the rules allow.
+pub spec fn queries_match(a: [u8]?, b: [u8]?, site: Site) -> Bool {
+  if not site.has_drops() and not site.sorts() { return a == b }
+  (first, second) = (kept_parameters(a else [], site), kept_parameters(b else [], site))
+  if not site.sorts() { return first == second }
+  any sorted: List<List<u8>> {
+    is_sorted_from(sorted, first) and is_sorted_from(sorted, second)
+  }
 }

@@ -135,3 +135,13 @@ pub spec fn Site.names_index(self, name: [u8]) -> Bool {
 pub spec fn Site.names_dropped(self, name: [u8]) -> Bool {
   @everywhere.drops.covers(name) or @own.drops.covers(name)
 }
+
+pub spec fn Rules.lists_together(self, a: [u8], b: [u8]) -> Bool {
+  @listed.has(a) and @listed.get(a) == @listed.get(b)
+}
+
+pub proof fn hosts_share_a_site(rules: Rules, a: [u8], b: [u8]) {
+  claim (rules.site(a).host == rules.site(b).host) == (a == b or rules.lists_together(a, b))
+  claim if a == b or rules.lists_together(a, b) { identical(rules.site(a), rules.site(b)) }
+  claim if b == rules.site(a).host { a == b or rules.lists_together(a, b) }
+}
