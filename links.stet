@@ -15,6 +15,7 @@ import ./src/paths
 import ./src/problem { Problem }
 import ./src/reference { Reference }
 import ./src/rfc
+import ./src/rule_text
 import ./src/rules as site_rules { BadLine, Rules }
 
 // An absolute URL in normal form.
@@ -237,7 +238,12 @@ export fn Url.page(self) -> List<u8> {
 
 // Reads a text of rules for keys, or refuses it with the number of its first bad line.
 export fn parse_rules(text: [u8]) -> Rules fails BadLine {
+  spec lines = rule_text.lines(text)
+
   claim terminates
+  claim succeeds == (rule_text.first_bad(lines) is none)
+  claim if fails bad { rule_text.first_bad(lines) == bad.number }
+  claim if succeeds { result.follows(lines) }
 
   site_rules.parse(text)
 }

@@ -14,10 +14,22 @@ pub fn Patterns.new() -> Patterns {
 }
 
 pub fn Patterns.extend(edit self, patterns: [List<u8>]) {
-  for pattern in patterns { @add(pattern) }
+  claim every other: List<u8> {
+    @has(other) == ((old self).has(other) or patterns.has(other))
+  }
+
+  for at, pattern in patterns {
+    invariant every other: List<u8> {
+      @has(other) == ((old self).has(other) or patterns[..at].has(other))
+    }
+
+    @add(pattern)
+  }
 }
 
 fn Patterns.add(edit self, pattern: [u8]) {
+  claim every other: List<u8> { @has(other) == ((old self).has(other) or other == pattern) }
+
   if pattern.strip_suffix("*") is some(prefix) {
     @prefixes.add(prefix)
     @prefix_sizes.add(prefix.size)
@@ -36,4 +48,12 @@ pub fn Patterns.matches(self, name: [u8]) -> Bool {
 
 pub spec fn Patterns.covers(self, name: [u8]) -> Bool {
   @whole.has(name) or any prefix in @prefixes { name.starts_with(prefix) }
+}
+
+pub spec fn Patterns.has(self, pattern: [u8]) -> Bool {
+  if pattern.ends_with("*") {
+    @prefixes.has(pattern[..pattern.size - 1])
+  } else {
+    @whole.has(pattern)
+  }
 }

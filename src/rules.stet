@@ -1,8 +1,12 @@
 // Reads a text of rules, which say what else makes two URLs one page on a site.
 
+part proofs/reading_rules
+
 import ./authority
 import ./escapes { Component }
 import ./patterns { Patterns }
+import ./rfc
+import ./rule_text { Line, Rule }
 
 // A text of rules that was accepted.
 pub type Rules {
@@ -37,30 +41,61 @@ pub type Site { pub readonly host: [u8], everywhere: read RuleSet, own: read Rul
 const no_rules = RuleSet {}
 
 pub fn parse(text: [u8]) -> Rules fails BadLine {
+  spec lines = rule_text.lines(text)
+
+  claim succeeds == (rule_text.first_bad(lines) is none)
+  claim if fails bad { rule_text.first_bad(lines) == bad.number }
+  claim if succeeds { result.follows(lines) }
+
   var rules = Rules {}
   for at, line in text.lines() {
-    words = line.split_where(byte => byte is ' ' | '\t').filter(word => not word.is_empty())
-    if words.is_empty() or words[0].starts_with("#") { continue }
-    if not rules.add(words[0], words[1..]) { fail BadLine { number: at + 1 } }
+    invariant rule_text.first_bad(lines[..at]) is none
+    invariant rules.follows(lines[..at])
+
+    prove lines[..at + 1] == lines[..at] + [rule_text.line(line)]
+    proof first_bad_stays(lines, at + 1)
+    if not rules.add(line, proof_only(lines[..at])) { fail BadLine { number: at + 1 } }
   }
 
   rules
 }
 
 // Adds one line's rule, or returns false if the line is bad.
-fn Rules.add(edit self, keyword: [u8], words: [[u8]]) -> Bool {
-  proved require every word in words { word.size > 0 }
+fn Rules.add(edit self, line: [u8], earlier: ProofOnly<List<Line>>) -> Bool {
+  proved require @follows(earlier)
 
-  if keyword == "site" { return @add_section(words) }
+  claim result == rule_text.is_good(rule_text.line(line), earlier)
+  claim if result { @follows(earlier + [rule_text.line(line)]) } by {
+    follows_one_more(old self, self, earlier, rule_text.line(line))
+  }
+
+  words = line.split_where(byte => byte is ' ' | '\t').filter(word => not word.is_empty())
+  if words.is_empty() or words[0].starts_with("#") { return true }
+  if words[0] == "site" { return @add_section(words[1..], earlier) }
+  @add_rule(words[0], words[1..])
+}
+
+fn Rules.add_rule(edit self, keyword: [u8], words: [[u8]]) -> Bool {
+  claim result == rule_text.is_rule(Line { keyword, words })
+  claim if result { @adds_rule(old self, Line { keyword, words }) }
+
   if @sections.is_empty() { return @everywhere.add(keyword, words) }
   @sections[@sections.size - 1].rules.add(keyword, words)
 }
 
-fn Rules.add_section(edit self, words: [[u8]]) -> Bool {
-  proved require every word in words { word.size > 0 }
+fn Rules.add_section(edit self, words: [[u8]], earlier: ProofOnly<List<Line>>) -> Bool {
+  proved require @follows(earlier) and every word in words { word.size > 0 }
+
+  claim result == rule_text.are_new_hosts(words, earlier)
+  claim if result { @adds_section(old self, words) }
 
   for at, word in words {
+    invariant if at == 0 { identical(self, old self) } else { @adds_section(old self, words[..at]) }
+    invariant at == 0 or rule_text.are_new_hosts(words[..at], earlier)
+
     host = authority.parse_host(word) catch _ { return false }
+    proof host_has_one_spelling(host)
+    proof one_more_host(words, at, earlier)
     if @listed.has(host) { return false }
     if at == 0 { @sections.push(Section { first_host: host }) }
     @listed[host] = @sections.size - 1
@@ -70,6 +105,15 @@ fn Rules.add_section(edit self, words: [[u8]]) -> Bool {
 }
 
 fn RuleSet.add(edit self, keyword: [u8], words: [[u8]]) -> Bool {
+  spec line = Line { keyword, words }
+
+  claim result == rule_text.is_rule(line)
+  claim if result {
+    every rule: Rule {
+      @has(rule) == ((old self).has(rule) or rule_text.says(line, rule))
+    }
+  }
+
   match keyword {
     "secure" if words.is_empty() => @is_secure = true
     "session" => @sessions.extend(parse_names(words, :path) else return false)
@@ -84,12 +128,25 @@ fn RuleSet.add(edit self, keyword: [u8], words: [[u8]]) -> Bool {
 
 // Returns none if there's no name, or a bad one.
 fn parse_names(words: [[u8]], component: Component) -> List<List<u8>>? {
+  claim (result is not none) == rule_text.are_names(words, component)
+  claim if result is some(names) {
+    every name: List<u8> {
+      names.has(name) == rule_text.has_name(words, name, component)
+    }
+  }
+
   if words.is_empty() { return none }
 
   var names = List<List<u8>>()
-  for word in words {
+  for at, word in words {
+    invariant every done in words[..at] { rule_text.is_name(done, component) }
+    invariant every other: List<u8> {
+      names.has(other) == rule_text.has_name(words[..at], other, component)
+    }
+
     if word.any(byte => byte is '/' | '?' | '#' | '&' | '=' | ';') { return none }
     name = escapes.tidy(word, component) catch _ { return none }
+    proof name_has_one_spelling(word, name, component)
     names.push(name)
   }
 
@@ -144,4 +201,40 @@ pub proof fn hosts_share_a_site(rules: Rules, a: [u8], b: [u8]) {
   claim (rules.site(a).host == rules.site(b).host) == (a == b or rules.lists_together(a, b))
   claim if a == b or rules.lists_together(a, b) { identical(rules.site(a), rules.site(b)) }
   claim if b == rules.site(a).host { a == b or rules.lists_together(a, b) }
+}
+
+// Whether every host has just the rules that the lines give it.
+pub spec fn Rules.follows(self, lines: [Line]) -> Bool {
+  (@sections.size == 0) == (rule_text.last_section(lines).size == 0) and every host: List<u8> {
+    if authority.is_normal_host(host) { @follows_for(host, lines) }
+  }
+}
+
+spec fn Rules.follows_for(self, host: [u8], lines: [Line]) -> Bool {
+  section = rule_text.section_of(rfc.host(host), lines)
+  is_in_last = rule_text.lists(rule_text.last_section(lines), rfc.host(host))
+  (if @listed.get(host) is some(at) {
+    section.size > 0
+      and rfc.host(@sections[at].first_host) == rfc.host(section[0])
+      and is_in_last == (at == @sections.size - 1)
+  } else {
+    section.size == 0 and not is_in_last
+  })
+    and every rule: Rule {
+      @has(rule, host) == rule_text.applies(rule, rfc.host(host), lines)
+    }
+}
+
+spec fn Rules.has(self, rule: Rule, host: [u8]) -> Bool {
+  @everywhere.has(rule) or (@listed.get(host) is some(at) and @sections[at].rules.has(rule))
+}
+
+spec fn RuleSet.has(self, rule: Rule) -> Bool {
+  match rule {
+    :secure => @is_secure
+    :sort => @sorts
+    :session(name) => @sessions.has(name)
+    :index(name) => @indexes.has(name)
+    :drop(name) => @drops.has(name)
+  }
 }

@@ -1,0 +1,114 @@
+// Says what a text of rules means, and which of its lines are bad. The claims hold the code to
+// this. None of it is built, and it must never call the code, or one slip would change both.
+
+import ./escapes { Component, is_tidy }
+import ./rfc
+
+// A blank line has an empty keyword.
+pub spec data Line { keyword: [u8], words: [[u8]] }
+
+pub spec fn lines(text: [u8]) -> [Line] { text.line_list().map(written => line(written)) }
+
+pub spec fn line(written: [u8]) -> Line {
+  words = written.split_where(byte => byte is ' ' | '\t').filter(word => word.size > 0)
+  if words.size == 0 { return Line { keyword: [], words: [] } }
+  Line { keyword: words[0], words: words[1..] }
+}
+
+// Which lines are bad.
+
+// The number of the first bad line, counting from 1.
+pub spec fn first_bad(all: [Line]) -> Int? {
+  last = all.last() else return none
+  earlier = all[..all.size - 1]
+  if first_bad(earlier) is some(number) { return number }
+  if is_good(last, earlier) { none } else { all.size }
+}
+
+pub spec fn is_good(next: Line, earlier: [Line]) -> Bool {
+  if next.keyword.size == 0 or next.keyword.starts_with("#") { return true }
+  if next.keyword == "site" { are_new_hosts(next.words, earlier) } else { is_rule(next) }
+}
+
+pub spec fn is_rule(next: Line) -> Bool {
+  match next.keyword {
+    "secure" | "sort" => next.words.size == 0
+    "session" | "index" => are_names(next.words, :path)
+    "drop" => are_names(next.words, :query)
+    else => false
+  }
+}
+
+pub spec fn are_names(words: [[u8]], component: Component) -> Bool {
+  words.size > 0 and every word in words { is_name(word, component) }
+}
+
+pub spec fn is_name(word: [u8], component: Component) -> Bool {
+  rfc.is_readable(word, component)
+    and every byte in word { byte is not '/' | '?' | '#' | '&' | '=' | ';' }
+}
+
+pub spec fn are_new_hosts(words: [[u8]], earlier: [Line]) -> Bool {
+  words.size > 0 and every at in 0..words.size {
+    rfc.is_readable_host(words[at])
+      and not lists(words[..at], rfc.host(words[at]))
+      and section_of(rfc.host(words[at]), earlier).size == 0
+  }
+}
+
+// What the lines of an accepted text mean. A section is known by the words of its `site` line.
+
+pub spec fn lists(section: [[u8]], host: rfc.Host) -> Bool {
+  any word in section { rfc.host(word) == host }
+}
+
+// This is empty if no section lists the host.
+pub spec fn section_of(host: rfc.Host, all: [Line]) -> [[u8]] {
+  last = all.last() else return []
+  if last.keyword == "site" and lists(last.words, host) { return last.words }
+  section_of(host, all[..all.size - 1])
+}
+
+// This is empty before the first section.
+pub spec fn last_section(all: [Line]) -> [[u8]] {
+  last = all.last() else return []
+  if last.keyword == "site" { last.words } else { last_section(all[..all.size - 1]) }
+}
+
+// A name is in normal form, and one that's dropped still has any final `*`.
+pub type Rule = secure | sort | session(List<u8>) | index(List<u8>) | drop(List<u8>)
+
+pub spec fn applies(rule: Rule, host: rfc.Host, all: [Line]) -> Bool {
+  last = all.last() else return false
+  earlier = all[..all.size - 1]
+  section = last_section(earlier)
+  applies(rule, host, earlier) or (says(last, rule) and (section.size == 0 or lists(section, host)))
+}
+
+pub spec fn says(next: Line, rule: Rule) -> Bool {
+  match rule {
+    :secure => next.keyword == "secure"
+    :sort => next.keyword == "sort"
+    :session(name) => next.keyword == "session" and has_name(next.words, name, :path)
+    :index(name) => next.keyword == "index" and has_name(next.words, name, :path)
+    :drop(name) => next.keyword == "drop" and has_name(next.words, name, :query)
+  }
+}
+
+pub spec fn has_name(words: [[u8]], name: [u8], component: Component) -> Bool {
+  any word in words { is_tidied(word, name, component) }
+}
+
+pub spec fn is_tidied(word: [u8], name: [u8], component: Component) -> Bool {
+  opaque
+
+  is_tidy(name, component) and rfc.meaning(name, component) == rfc.meaning(word, component)
+}
+
+pub spec fn matches(dropped: [u8], name: [u8]) -> Bool {
+  if dropped.ends_with("*") {
+    name.starts_with(dropped[..dropped.size - 1])
+  } else {
+    name == dropped
+  }
+}
