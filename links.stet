@@ -541,3 +541,31 @@ pub proof fn keys_match_just_when_the_rules_allow(a: Url, b: Url, rules: Rules) 
     has_one_spelling(first, second)
   }
 }
+
+// So one site's rules never make the checker skip a page of another.
+pub proof fn a_host_with_no_rules_keeps_its_pages(text: [u8], url: Url) {
+  spec lines = rule_text.lines(text)
+
+  require if url.meaning().server is some(server) {
+    rule_text.section_of(server.host, lines).size == 0
+      and every rule: rule_text.Rule { not rule_text.applies(rule, server.host, lines) }
+  }
+
+  claim if parse_rules(text) returns rules { url.key(rules) == url.page() }
+
+  if parse_rules(text) returns rules and url.authority is some(server) {
+    site = rules.site(server.host)
+    site_rules.a_site_has_the_rules_in_the_text(rules, lines, server.host, [])
+    prove every name: List<u8> { not (site.names_session(name) or site.names_index(name)) } by {
+      site_rules.a_site_has_the_rules_in_the_text(rules, lines, server.host, name)
+    }
+
+    keys.path_is_left_alone(url.path, site)
+  }
+}
+
+pub proof fn with_no_rules_the_key_is_the_page(url: Url) {
+  claim url.key(parse_rules("")) == url.page()
+
+  a_host_with_no_rules_keeps_its_pages("", url)
+}

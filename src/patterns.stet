@@ -1,5 +1,7 @@
 // A set of names, in which a final `*` matches any ending.
 
+import ./rule_text
+
 pub type Patterns {
   whole: Set<List<u8>>,
   // What comes before each final `*`. A name is looked up once for each of their sizes, so a long
@@ -7,7 +9,8 @@ pub type Patterns {
   prefixes: Set<List<u8>>,
   prefix_sizes: Set<Size>,
 }
-  claim every prefix in @prefixes { @prefix_sizes.has(prefix.size) }
+  claim every name in @whole { not name.ends_with("*") }
+  claim every prefix in @prefixes { @prefix_sizes.has(prefix.size) and prefix.size < 1 << 48 }
 
 pub fn Patterns.new() -> Patterns {
   Patterns { whole: Set(), prefixes: Set(), prefix_sizes: Set() }
@@ -55,5 +58,18 @@ pub spec fn Patterns.has(self, pattern: [u8]) -> Bool {
     @prefixes.has(pattern[..pattern.size - 1])
   } else {
     @whole.has(pattern)
+  }
+}
+
+pub proof fn covers_what_it_has(patterns: Patterns, name: List<u8>) {
+  require name.size <= 1 << 48
+
+  claim patterns.covers(name)
+    == any pattern: List<u8> { patterns.has(pattern) and rule_text.matches(pattern, name) }
+  claim patterns.is_empty() == every pattern: List<u8> { not patterns.has(pattern) }
+
+  prove every whole in patterns.whole { patterns.has(whole) and rule_text.matches(whole, whole) }
+  prove every prefix in patterns.prefixes {
+    patterns.has(prefix + "*") and rule_text.matches(prefix + "*", name) == name.starts_with(prefix)
   }
 }

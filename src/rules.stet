@@ -193,6 +193,11 @@ pub spec fn Site.names_dropped(self, name: [u8]) -> Bool {
   @everywhere.drops.covers(name) or @own.drops.covers(name)
 }
 
+pub spec fn Site.has_no_rules(self) -> Bool {
+  not (@is_secure() or @sorts() or @has_drops())
+    and every name: List<u8> { not (@names_session(name) or @names_index(name)) }
+}
+
 pub spec fn Rules.lists_together(self, a: [u8], b: [u8]) -> Bool {
   @listed.has(a) and @listed.get(a) == @listed.get(b)
 }
@@ -237,4 +242,46 @@ spec fn RuleSet.has(self, rule: Rule) -> Bool {
     :index(name) => @indexes.has(name)
     :drop(name) => @drops.has(name)
   }
+}
+
+// So the rules that a key is made with are just those that the text gives its host.
+pub proof fn a_site_has_the_rules_in_the_text(
+  rules: Rules,
+  lines: [Line],
+  host: List<u8>,
+  name: List<u8>,
+) {
+  require rules.follows(lines), authority.is_normal_host(host)
+
+  spec (site, meant) = (rules.site(host), rfc.host(host))
+  spec section = rule_text.section_of(meant, lines)
+
+  claim if section.size == 0 {
+    site.host == host
+  } else {
+    rfc.host(site.host) == rfc.host(section[0])
+  }
+
+  claim site.is_secure() == rule_text.applies(:secure, meant, lines)
+  claim site.sorts() == rule_text.applies(:sort, meant, lines)
+  claim site.names_session(name) == rule_text.applies(:session(name), meant, lines)
+  claim site.names_index(name) == rule_text.applies(:index(name), meant, lines)
+  claim site.has_drops()
+    == any dropped: List<u8> { rule_text.applies(:drop(dropped), meant, lines) }
+  claim site.names_dropped(name) == any dropped: List<u8> {
+    rule_text.applies(:drop(dropped), meant, lines) and rule_text.matches(dropped, name)
+  }
+
+  prove rules.follows_for(host, lines)
+  prove every rule: Rule {
+    (site.everywhere.has(rule) or site.own.has(rule)) == rule_text.applies(rule, meant, lines)
+  }
+
+  prove every dropped: List<u8> {
+    (site.everywhere.drops.has(dropped) or site.own.drops.has(dropped))
+      == rule_text.applies(:drop(dropped), meant, lines)
+  }
+
+  patterns.covers_what_it_has(site.everywhere.drops, name)
+  patterns.covers_what_it_has(site.own.drops, name)
 }

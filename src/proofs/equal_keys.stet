@@ -75,3 +75,27 @@ pub proof fn queries_share_a_key(a: [u8]?, a_key: [u8]?, b: [u8]?, b_key: [u8]?,
     }
   }
 }
+
+proof fn segment_is_left_alone(segment: [u8], site: Site) {
+  require site.has_no_rules()
+
+  claim kept_of_segment(segment, site) == segment
+
+  prove kept_pieces(segment, site) == segment.parts(';')
+
+  parts_rejoin(segment, segment.parts(';'), ";")
+}
+
+pub proof fn path_is_left_alone(text: [u8], site: Site) {
+  require site.has_no_rules()
+
+  claim kept_segments(text, site).join("/") == text
+
+  prove every segment in text.parts('/') { kept_of_segment(segment, site) == segment } by {
+    segment_is_left_alone(segment, site)
+  }
+
+  prove kept_segments(text, site) == text.parts('/')
+
+  parts_rejoin(text, text.parts('/'), "/")
+}
