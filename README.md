@@ -1,7 +1,8 @@
 # links
 
 A library for C that splits URLs into parts, resolves links against a base, and writes a normal
-form or a short relative link, following RFC 3986. It does no fetching.
+form or a short relative link, following RFC 3986. It can also give a page one key under its site's
+own rules. It does no fetching.
 
 The normal form has the scheme and host in lower case, no dot segments, one spelling for each escape
 and IPv6 address, at least `/` after a host, and no default port for http, https, ws, wss or ftp.
@@ -23,6 +24,9 @@ For each link, that small caller prints the page to fetch and a short way to wri
 
     http://example.com/docs/b.html	b.html#top
     http://example.com/~ann/a%2Fb	/~ann/a%2Fb
+
+If a second argument names a file of rules (see Keys), it prints each link's key as a third column.
+If that file is unreadable or refused, it says so, prints no links, and exits with 2.
 
 ## Call it
 
@@ -57,7 +61,9 @@ int main(void) {
 | `links_normalize(address)` | The normal form, or a problem | `links_drop_U8List` |
 | `links_Url_resolve(&page, link)` | Where the link leads, or a problem | `links_drop_Url` |
 | `links_Url_text(&url)` | The normal form | `links_drop_U8List` |
-| `links_Url_page(&url)` | The same without the fragment: the key for a set of visited pages | `links_drop_U8List` |
+| `links_Url_page(&url)` | The same without the fragment: the page to fetch, and its key if there are no rules | `links_drop_U8List` |
+| `links_parse_rules(text)` | Rules, or the first bad line in `failed.number` | `links_drop_Rules` |
+| `links_Url_key(&url, &rules)` | The key for a set of visited pages | `links_drop_U8List` |
 | `links_Url_link_to(&page, &target)` | A short link to the target | `links_drop_U8List` |
 | `links_Url_parts(&url)` | Scheme, user, host and its numeric address, port, path, query and fragment | |
 | `links_Url_segments(&url)` | The path's segments | `links_drop_BytesList` |
@@ -65,9 +71,50 @@ int main(void) {
 | `links_describe(problem)` | A message | |
 
 Text is a pointer and a size, with no zero byte after it. Parts, segments and parameters keep their
-escapes, and point into the URL, so don't use them once it's freed. Several threads may use one URL
-at once. Running out of memory aborts the process, unless the call is inside `links_TRY`.
-If that was given a heap, every URL and text that was made with the heap is then lost.
+escapes, and point into the URL, so don't use them once it's freed. Several threads may use one URL,
+or one `links_Rules`, at once. Running out of memory aborts the process, unless the call is inside
+`links_TRY`. If that was given a heap, everything that was made with the heap is then lost.
+
+## Keys
+
+A site may serve one page under spellings that RFC 3986 can't call the same. Say which in a text of
+rules, read it once with `links_parse_rules`, and keep `links_Url_key` in the set of visited pages.
+Go on fetching `links_Url_page`, since the site may not serve the key.
+
+    # every site
+    drop utm_* fbclid
+
+    site example.com www.example.com
+      secure
+      index index.html default.aspx
+      session jsessionid
+      sort
+
+Under those, `http://www.example.com/shop/index.html;jsessionid=A1?page=3&utm_id=4&cat=2#top` has the
+key `https://example.com/shop/?cat=2&page=3`.
+
+A key starts as the normal form without its fragment. Under http and https, the rules then change it:
+
+| Rule | What it does |
+|-|-|
+| `site HOST...` | Begins a section for just those hosts, on any port. Each becomes the first. The user and port stay. |
+| `secure` | Turns http into https, unless the normal form has a port. |
+| `session NAME...` | Removes `;NAME` and `;NAME=value` from each segment, unless that would leave it as `.` or `..`. |
+| `index NAME...` | Then removes a last segment that's a NAME. The slash before it stays. |
+| `drop NAME...` | Removes the parameters with such a name. Here alone, a final `*` matches any ending. |
+| `sort` | Orders the parameters by the bytes of their names. Those with equal names keep their order. |
+
+Rules add up, and those before the first section apply to every host. Where any `drop` or `sort`
+applies, empty parameters go too, and so does a `?` with nothing after it. Hosts and names are tidied
+as in a link, so `%73id` matches `sid`, and case matters in names but not in hosts.
+
+A line ends in LF or CRLF, and spaces and tabs separate its words. A blank line is ignored, as is one
+whose first word begins with `#`. The whole text is refused, with the number of its first bad line,
+if a line has:
+
+- an unknown first word, no hosts or names where they're needed, or anything after `secure` or `sort`;
+- a host that a link couldn't have, that has a user, port or path, or that's already been named;
+- a name that holds any of `/ ? # & = ;`, or that its part of a link would refuse.
 
 ## What's proved
 
@@ -101,17 +148,33 @@ so read it to judge the proofs. In a meaning, `a` and `%61` are the same, and `/
 - The parts are the URL's own components, with the scheme's default for a missing port, and the
   right kind and bytes for a numeric address. The segments are the path cut at every slash. The
   parameters are the query cut at every `&`, without the empty ones, each named up to its first `=`.
-- No input makes a call panic or loop forever, given enough memory.
+
+For keys, src/rule_text.stet says in the same way what a text of rules means and which lines are bad.
+`is_key_of` in links.stet, with the end of src/keys.stet, says what the rules do to a URL.
+
+- A text of rules is refused just when it has a bad line, and with the number of the first.
+- A key is made with just the rules that the text gives the URL's host, and is what the table in
+  Keys says.
+- A key is a normal form, and is its own key under the same rules.
+- Two http or https URLs share a key just when they have the same user and port, the same host or
+  two of one section, and the same scheme, segments and query once the rules are applied. A URL with
+  another scheme shares a key only with those that have its `page`.
+- If no section lists a URL's host, and no rule applies to every host, its key is its `page`. So it
+  is for every URL under an empty text.
+
+No input makes any call panic or loop forever, given enough memory.
 
 The proofs stop at the exported functions, and rely on those in Stet's standard library, which reads
-and prints the IP addresses.
+and prints the IP addresses, sorts, and looks up hosts and names.
 
 ## What's only tested
 
 - That src/rfc.stet reads the RFC rightly. The tests have every example in section 5.4, check each
   byte in each component, and compare generated links with another parser and resolver.
+- That the claims about keys read the rules rightly. The tests have examples of each rule, and
+  compare keys under generated rules with a slow model.
 - The message for each problem.
 - That a whole written link is the shortest within its site, against a search of short links.
-- The calls from C, including several threads on one URL and running out of memory, and the sample
-  caller.
-- That links and pages of several megabytes are handled quickly.
+- The calls from C, including several threads on one URL or one set of rules, and running out of
+  memory, and the sample caller.
+- That links, pages and rules of several megabytes are handled quickly.
