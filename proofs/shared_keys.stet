@@ -19,6 +19,8 @@ proof fn is_its_own_key(url: Url, key: Url, rules: Rules) {
       and url.authority is some(given)
       and key.authority is some(server) {
     site = rules.site(given.host)
+
+    // A section lists its own first host, so the key has the same rules as the URL.
     site_rules.hosts_share_a_site(rules, given.host, server.host)
     keys.path_is_its_own_key(url.path, site)
     keys.query_is_its_own_key(url.query, key.query, site)
@@ -37,7 +39,6 @@ proof fn share_a_key(a: Url, a_key: Url, b: Url, b_key: Url, rules: Rules) {
   if first.host == second.host or rules.lists_together(first.host, second.host) {
     site = rules.site(first.host)
     keys.segments_read_back(a.path, site)
-    keys.segments_read_back(b.path, site)
     keys.queries_share_a_key(a.query, a_key.query, b.query, b_key.query, site)
   }
 }

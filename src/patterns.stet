@@ -21,13 +21,7 @@ pub fn Patterns.extend(edit self, patterns: [List<u8>]) {
     @has(other) == ((old self).has(other) or patterns.has(other))
   }
 
-  for at, pattern in patterns {
-    invariant every other: List<u8> {
-      @has(other) == ((old self).has(other) or patterns[..at].has(other))
-    }
-
-    @add(pattern)
-  }
+  for pattern in patterns { @add(pattern) }
 }
 
 fn Patterns.add(edit self, pattern: [u8]) {
@@ -68,7 +62,6 @@ pub proof fn covers_what_it_has(patterns: Patterns, name: List<u8>) {
     == any pattern: List<u8> { patterns.has(pattern) and rule_text.matches(pattern, name) }
   claim patterns.is_empty() == every pattern: List<u8> { not patterns.has(pattern) }
 
-  prove every whole in patterns.whole { patterns.has(whole) and rule_text.matches(whole, whole) }
   prove every prefix in patterns.prefixes {
     patterns.has(prefix + "*") and rule_text.matches(prefix + "*", name) == name.starts_with(prefix)
   }

@@ -50,9 +50,8 @@ pub fn parse(text: [u8]) -> Rules fails BadLine {
   var rules = Rules {}
   for at, line in text.lines() {
     invariant rule_text.first_bad(lines[..at]) is none
-    invariant rules.follows(lines[..at])
+    invariant rules.follows(lines[..at])  // Each host has just the rules that have been read.
 
-    prove lines[..at + 1] == lines[..at] + [rule_text.line(line)]
     proof first_bad_stays(lines, at + 1)
     if not rules.add(line, proof_only(lines[..at])) { fail BadLine { number: at + 1 } }
   }
@@ -138,12 +137,7 @@ fn parse_names(words: [[u8]], component: Component) -> List<List<u8>>? {
   if words.is_empty() { return none }
 
   var names = List<List<u8>>()
-  for at, word in words {
-    invariant every done in words[..at] { rule_text.is_name(done, component) }
-    invariant every other: List<u8> {
-      names.has(other) == rule_text.has_name(words[..at], other, component)
-    }
-
+  for word in words {
     if word.any(byte => byte is '/' | '?' | '#' | '&' | '=' | ';') { return none }
     name = escapes.tidy(word, component) catch _ { return none }
     proof name_has_one_spelling(word, name, component)

@@ -6,7 +6,6 @@ proof fn segment_is_its_own_key(segment: [u8], site: Site) {
   kept = kept_pieces(segment, site)
   pieces_read_back(segment, site)
   filter_all(kept[1..], piece => not site.names_session(name_of(piece)))
-  prove kept_pieces(kept.join(";"), site) == kept
 }
 
 pub proof fn path_is_its_own_key(text: [u8], site: Site) {
@@ -19,8 +18,6 @@ pub proof fn path_is_its_own_key(text: [u8], site: Site) {
     segment_is_its_own_key(text.parts('/')[at], site)
     segment_stays_normal([], site)
   }
-
-  prove kept.map(segment => kept_of_segment(segment, site)) == kept
 }
 
 pub proof fn query_is_its_own_key(text: [u8]?, key: [u8]?, site: Site) {
@@ -30,7 +27,6 @@ pub proof fn query_is_its_own_key(text: [u8]?, key: [u8]?, site: Site) {
 
   if (site.has_drops() or site.sorts()) and key is some(joined) {
     pairs = joined.parts('&')
-    prove every pair in pairs { kept_parameters(text else [], site).has(pair) }
     prove kept_parameters(joined, site) == pairs
     keeps_ties_by_indexes(pairs, pairs, range_list(0, pairs.size), is_named_before)
   }
@@ -52,7 +48,6 @@ pub proof fn query_has_one_key(text: [u8]?, a: [u8]?, b: [u8]?, site: Site) {
 
   claim a == b
 
-  queries_share_a_key(text, a, text, a, site)
   queries_share_a_key(text, a, text, b, site)
 }
 
@@ -64,8 +59,6 @@ pub proof fn queries_share_a_key(a: [u8]?, a_key: [u8]?, b: [u8]?, b_key: [u8]?,
   parameters_tell_keys_apart(a_key, b_key)
   if not site.sorts() { return }
   (first, second) = (kept_parameters(a else [], site), kept_parameters(b else [], site))
-  prove is_sorted_from(parameters_of(a_key), first)
-  prove is_sorted_from(parameters_of(b_key), second)
   prove every sorted: List<List<u8>> {
     if is_sorted_from(sorted, first) and is_sorted_from(sorted, second) { a_key == b_key }
   } by {
@@ -82,8 +75,6 @@ proof fn segment_is_left_alone(segment: [u8], site: Site) {
   claim kept_of_segment(segment, site) == segment
 
   prove kept_pieces(segment, site) == segment.parts(';')
-
-  parts_rejoin(segment, segment.parts(';'), ";")
 }
 
 pub proof fn path_is_left_alone(text: [u8], site: Site) {
@@ -96,6 +87,4 @@ pub proof fn path_is_left_alone(text: [u8], site: Site) {
   }
 
   prove kept_segments(text, site) == text.parts('/')
-
-  parts_rejoin(text, text.parts('/'), "/")
 }

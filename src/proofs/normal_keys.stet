@@ -5,7 +5,6 @@ proof fn pieces_read_back(segment: [u8], site: Site) {
   claim every piece in kept_pieces(segment, site) { segment.parts(';').has(piece) }
 
   parts_lack_delimiter(segment, ';')
-  joined_reads_back(kept_pieces(segment, site), ';')
 }
 
 proof fn segment_stays_normal(segment: [u8], site: Site) {
@@ -23,21 +22,15 @@ proof fn segment_stays_normal(segment: [u8], site: Site) {
     parts_lack_byte(left, ';', '/')
   }
 
-  prove if is_tidy(segment, :path) { is_tidy(left, :path) } by {
-    parts_are_tidy(segment, ';', :path)
-    parts_are_tidy(left, ';', :path)
-  }
+  prove if is_tidy(segment, :path) { is_tidy(left, :path) } by { parts_are_tidy(left, ';', :path) }
 }
 
 pub proof fn segments_read_back(text: [u8], site: Site) {
   claim kept_segments(text, site).join("/").parts('/') == kept_segments(text, site)
 
-  parts_lack_delimiter(text, '/')
   prove every segment in text.parts('/') { not kept_of_segment(segment, site).has('/') } by {
     segment_stays_normal(segment, site)
   }
-
-  joined_reads_back(kept_segments(text, site), '/')
 }
 
 pub proof fn path_stays_normal(text: [u8], site: Site) {
@@ -69,8 +62,5 @@ proof fn parameters_read_back(text: [u8], site: Site, kept: [[u8]]) {
 
   prove every pair in kept { text.parts('&').has(pair) }
 
-  parts_lack_delimiter(text, '&')
-  if kept.size > 0 { joined_reads_back(kept, '&') }
-  parts_are_tidy(text, '&', :query)
   parts_are_tidy(kept.join("&"), '&', :query)
 }

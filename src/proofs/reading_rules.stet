@@ -41,14 +41,6 @@ proof fn follows_one_more(before: Rules, after: Rules, earlier: [Line], line: Li
   }
 
   claim after.follows(earlier + [line])
-
-  prove (earlier + [line])[..earlier.size] == earlier
-  prove every host: List<u8> {
-    if authority.is_normal_host(host) { after.follows_for(host, earlier + [line]) }
-  } by {
-    prove before.follows_for(host, earlier)
-    cases line.keyword == "site"
-  }
 }
 
 proof fn first_bad_stays(lines: [Line], count: Int) {
