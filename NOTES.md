@@ -45,8 +45,8 @@
 - A written link that needs a path is the whole normal form if the page and the target have no host,
   and either path doesn't begin with a slash. So from `s:a/b`, it's `s:a/c` and not `c`.
 - A written link to another host is the normal form from `//` on, so it keeps the last slash of `//h/`.
-- In a text of rules, a CR with no LF after it, a form feed and a byte order mark are each part of a
-  word, so their line is bad. A comment may hold any bytes.
+- In a text of rules, a form feed or a CR with no LF after it makes its line bad, and so does a byte
+  order mark before the first word. A comment may hold any bytes.
 - In a rule, a `*` is an ordinary character unless it ends a name after `drop`. So `site *.example.com`
   lists no subdomain, and `drop a%2A` drops only the name `a%2A`.
 - A name in a rule may hold an escaped delimiter, so `drop a%3Db` is accepted. A backslash is accepted
