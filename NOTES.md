@@ -14,6 +14,8 @@
 10. A key is a normal form, and is its own key under the same rules.
 11. Two URLs share a key just when they differ only in their fragments and in ways that the rules
     allow. With no rules, the key is the page.
+12. Under http, https, ws, wss and ftp, a final dot on a host name never makes another page or
+    another key.
 
 ## Other rules
 - A link that isn't strictly RFC 3986 is repaired if it has only one reading, such as `my file.html`.
@@ -26,15 +28,22 @@
   a second `#`, or anything beyond ASCII. But a backslash before the query is refused, and so is a
   second `@` in the authority, which is reported as a bad character.
 - In a host, bytes beyond ASCII are escaped, and not turned into Punycode. Other characters that
-  aren't allowed there are refused. A final dot is kept.
+  aren't allowed there are refused.
+- Under http, https, ws, wss and ftp, and in a `site` line, a host name loses all its final dots, so
+  `example.com..` is `example.com`. Taking off just one would break rules 1 and 12. `%2E` is a dot,
+  but `%252E` and `。` aren't.
+- There, a host of nothing but dots is an empty one. So `http://./` is refused with `no_host`, and
+  `site .` is a bad line.
 - `127.1` and `0x7f.0.0.1` are names, so they aren't merged with `127.0.0.1`.
 - An IPv6 address is written as RFC 5952 says. One with a zone, such as `%25eth0`, is refused.
-- Anything but a port after a host in brackets, as in `[::1]8080`, is reported as a bad character.
+- Anything but a port after a host in brackets, as in `[::1]8080` or `[::1].`, is reported as a bad
+  character.
 - A port above 65535 is refused, though the RFC's grammar has no limit, since nothing could fetch it.
 - What comes before a colon is a scheme only if it's spelled like one, so `10:30.html` is a path.
 - A link with a scheme is always absolute, even if that's the page's scheme.
-- Of a scheme's own equivalences, only default ports and the empty path are applied. So `file:/a`,
-  `file:///a` and `file://localhost/a` are three pages, and `mailto:Joe@Example.COM` keeps its capitals.
+- Of a scheme's own equivalences, only default ports, the empty path and a host's final dots are
+  applied. So `file:/a`, `file:///a` and `file://localhost/a` are three pages, and
+  `mailto:Joe@Example.COM` keeps its capitals.
 - `%2E%2E` is a dot segment.
 - Dot segments are removed under every scheme, even `data:`, and from the base before it's used.
 - A path that begins with `//` and has no host is written with `/.` before it.
