@@ -8,7 +8,7 @@ part proofs/normal_form, proofs/written_links, proofs/shared_keys
 // A panic would abort the caller's whole process.
 must not panic
 
-import ./src/authority { Authority, HostKind }
+import ./src/authority { Authority, HostKind, remove_final_dots }
 import ./src/escapes
 import ./src/keys
 import ./src/paths
@@ -173,8 +173,9 @@ export fn describe(problem: Problem) -> Str {
   problem.message
 }
 
-// Leaves out a default port, and gives a host at least the path `/` (section 6.2.3). Refuses a web
-// address with no host, since a program that fetches one may take its first segment for the host.
+// Leaves out a default port and a web host's final dots, and gives a host at least the path `/`
+// (section 6.2.3). Refuses a web address with no host, since a program that fetches one may take
+// its first segment for the host.
 fn Url.new(
   take scheme: List<u8>,
   take authority: Authority?,
@@ -191,8 +192,11 @@ fn Url.new(
   proved require reference.is_absent_or_tidy(query, :query)
   proved require reference.is_absent_or_tidy(fragment, :fragment)
 
-  has_host = authority is some(server) and not server.host.is_empty()
-  if not has_host and is_web_scheme(scheme) { fail :no_host }
+  if is_web_scheme(scheme) {
+    edit server = authority else fail :no_host
+    remove_final_dots(edit server.host)
+    if server.host.is_empty() { fail :no_host }
+  }
 
   if edit authority is some(server) {
     if server.port == default_port(scheme) { server.port = none }

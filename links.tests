@@ -231,6 +231,68 @@ test "a stray % in a fragment isn't blamed for another problem" {
   expect parse("b.html#5%") fails :no_scheme
 }
 
+test "a web host is written without its final dot" {
+  url = parse("https://Example.COM./docs/a.html#top")
+  expect url.text() == "https://example.com/docs/a.html#top"
+  expect url.page() == "https://example.com/docs/a.html"
+  expect url.parts().host == Host { text: "example.com", kind: :name }
+  expect normal(each("http://example.com.", "http://example.com%2e:80/")) == "http://example.com/"
+  expect normal("wss://example.com.:443/chat") == "wss://example.com/chat"
+}
+
+test "every final dot goes, under each web scheme and whatever follows the host" {
+  scheme = each("http", "HTTPS", "ws", "wss", "ftp")
+  dots = each(".", "%2E", "..", ".%2e.")
+  rest = each("", ":", ":81", "/a", "?q", "#f", " ")
+  expect normal("{scheme}://h{dots}{rest}") == normal("{scheme}://h{rest}")
+  expect resolved("{scheme}://g/", "//h{dots}{rest}") == normal("{scheme}://h{rest}")
+}
+
+test "no other dot goes" {
+  expect normal("ftp://ann.@files.example.com.:2121/a./b.?q=c.#d.")
+    == "ftp://ann.@files.example.com:2121/a./b.?q=c.#d."
+  expect normal("http://.a..b./") == "http://.a..b/"
+  expect normal("http://h%252E/") == "http://h%252e/"
+  expect normal("http://h。/") == "http://h%E3%80%82/"
+}
+
+test "a final dot makes no difference on the page or in a link" {
+  page = parse("https://example.com./docs/a.html")
+  target =
+    page.resolve(each("b.html", "//example.com/docs/b.html", "https://example.com./docs/b.html"))
+  expect target.text() == "https://example.com/docs/b.html"
+  expect page.link_to(target) == "b.html"
+
+  other = page.resolve("//other.example./x")
+  expect other.text() == "https://other.example/x"
+  expect page.link_to(other) == "//other.example/x"
+}
+
+test "what's left without a final dot may be a numeric address" {
+  url = parse("http://127.0.0.1.:8080/")
+  expect url.text() == "http://127.0.0.1:8080/"
+  expect url.parts().host == Host { text: "127.0.0.1", kind: :ipv4([127, 0, 0, 1]) }
+}
+
+test "a web host of nothing but dots is no host" {
+  server = each(".", "..", "%2e", "ann@.:81")
+  expect parse("http://{server}/x") fails :no_host
+  expect resolved(docs_page, "//{server}/x") fails :no_host
+}
+
+test "a host in brackets, or under another scheme, keeps its final dot" {
+  address = each("http://[v1.a.]/", "file://server./a", "mailto:ann@example.com.", "httpx://./")
+  expect normal(address) == address
+  expect resolved(docs_page, address) == address
+  expect parse("http://[::1]./") fails :bad_character
+
+  page = parse("git://example.com/a")
+  target = page.resolve("//example.com./b")
+  expect target.text() == "git://example.com./b"
+  expect page.link_to(target) == "//example.com./b"
+  expect page.resolve("http://example.com./b").text() == "http://example.com/b"
+}
+
 fn link(base: Str, target: Str) -> Text { parse(base).link_to(parse(target)).utf8_lossy() }
 
 test link {

@@ -61,6 +61,12 @@ pub fn parse_host(text: [u8]) -> List<u8> fails Problem {
   concat(["[", address.text(), "]"])
 }
 
+// Takes a host in normal form, where `%2E` is already a dot, and an address in brackets can't end
+// in one. Every final dot goes, or normalizing again would remove another.
+pub fn remove_final_dots(edit host: List<u8>) {
+  while host.ends_with(".") { host.truncate(host.size - 1) }
+}
+
 const lower_hex = ascii_set("0123456789abcdef")
 const future_characters = ascii_set("abcdefghijklmnopqrstuvwxyz0123456789-._~!$&'()*+,;=:")
 

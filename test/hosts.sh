@@ -38,6 +38,7 @@ repeat() { yes "$1" | head -n 1000000 | tr -d '\n'; }
   repeat a/; echo b
   repeat %2f%41; echo
   printf //; repeat A.; printf :; repeat 0; echo 80
+  printf //g; repeat .%2e; echo
   printf '#'; repeat %%4; echo
 } >long
 {
@@ -45,7 +46,8 @@ repeat() { yes "$1" | head -n 1000000 | tr -d '\n'; }
   printf 'http://h/b\tb\n'
   printf http://h/; repeat a/; printf 'b\t'; repeat a/; echo b
   printf http://h/; repeat %2FA; printf '\t'; repeat %2FA; echo
-  printf http://; repeat a.; printf '/\t//'; repeat a.; echo /
+  name=$(repeat a.); printf 'http://%s/\t//%s/\n' "${name%.}" "${name%.}"
+  printf 'http://g/\t//g/\n'
   printf 'http://h/\t#'; repeat %25%254; echo
 } >expected
 timeout 30 ./resolve http://h/ <long >out

@@ -59,6 +59,14 @@ fn text_for_other(url: links.Url) -> Text {
 // `url` lets these through, though RFC 3986 doesn't. A stray % in a fragment isn't one.
 fn has_broken_escape(text: Str) -> Bool { text.cut('#').0.bytes.percent_decode() is none }
 
+// Of the schemes that are generated, only http needs a host. `url` keeps final dots, so it finds
+// one in `//./`.
+fn lacks_host(address: Str) -> Bool {
+  if not address.lower_ascii().starts_with("http:") { return false }
+  theirs = other.parse(with_unknown_scheme(address)) else return false
+  (theirs.raw_host else "").replace("%2e", ".").bytes.all(byte => byte == '.')
+}
+
 test "a normal form is a valid URL, and is its own normal form" (
   start: Start,
   pieces: List<Piece>,
@@ -71,11 +79,10 @@ test "a normal form is a valid URL, and is its own normal form" (
 
 test "what another parser accepts is accepted" (start: Start, pieces: List<Piece>) {
   address = start.text + joined(pieces)
-  renamed = with_unknown_scheme(address)
-  theirs = other.parse(renamed) else return
+  if other.parse(with_unknown_scheme(address)) is none { return }
   if has_broken_escape(address) {
     expect links.parse(address) fails :bad_escape
-  } else if start is not :root and (theirs.raw_host else "").is_empty() {
+  } else if lacks_host(address) {
     expect links.parse(address) fails :no_host
   } else {
     expect links.parse(address) succeeds
@@ -99,6 +106,8 @@ test "another resolver reaches the same URL" (base: List<Piece>, link: List<Piec
   theirs = other.resolve(ascii(page.text()), joined(link)) else return
   if has_broken_escape(joined(link)) {
     expect page.resolve(joined(link)) fails :bad_escape
+  } else if lacks_host(theirs) {
+    expect page.resolve(joined(link)) fails :no_host
   } else {
     expect page.resolve(joined(link)).text() == links.normalize(theirs)
   }

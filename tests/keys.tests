@@ -18,8 +18,14 @@ test "a listed host becomes its section's first, and the user and port stay" {
 }
 
 test "a section applies only to a whole host" {
-  address = "http://{each("x.b", "b.x", "b.", "bb", "b@x")}/"
+  address = "http://{each("x.b", "b.x", ".b", "bb", "b@x")}/"
   expect key("site a b *.b\nsecure", address) == address
+}
+
+test "a final dot on a URL's host never makes another key" {
+  expect key("", "http://example.com./a#x") == "http://example.com/a"
+  expect key("site a b\nsecure", "http://b{each(".", "%2e", "..")}/") == "https://a/"
+  expect key("site a b\nsecure", "ftp://b./") == "ftp://b/"
 }
 
 test "http becomes https unless the normal form has a port" {

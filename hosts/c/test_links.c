@@ -90,6 +90,16 @@ static void test_absent_parts_and_ipv4(void) {
   links_drop_Url(&url);
 }
 
+static void test_final_dot(void) {
+  links_Url url = ok(links_parse(bytes("http://127.0.0.1.:8080/")));
+  links_Parts parts = links_Url_parts(&url);
+  assert(parts.host.is_some && equals(parts.host.value.text, "127.0.0.1"));
+  assert(parts.host.value.kind.kind == links_HostKind_ipv4);
+  assert(memcmp(parts.host.value.kind.ipv4.data, (uint8_t[]){127, 0, 0, 1}, 4) == 0);
+  links_drop_Url(&url);
+  expect_refused(bytes("http://./"), links_Problem_no_host);
+}
+
 static char *append(char *end, const char *text, size_t times) {
   size_t size = strlen(text);
   for (size_t i = 0; i < times; i++, end += size) memcpy(end, text, size);
@@ -256,6 +266,7 @@ int main(void) {
   test_problems();
   test_parts();
   test_absent_parts_and_ipv4();
+  test_final_dot();
   test_long_page();
   test_threads_share_a_page();
   test_keys();
