@@ -92,7 +92,7 @@ fn Rules.add_section(edit self, words: [[u8]], earlier: ProofOnly<List<Line>>) -
     invariant if at == 0 { identical(self, old self) } else { @adds_section(old self, words[..at]) }
     invariant at == 0 or rule_text.are_new_hosts(words[..at], earlier)
 
-    host = authority.parse_host(word) catch _ { return false }
+    host = parse_site_host(word) else return false
     proof host_has_one_spelling(host)
     proof one_more_host(words, at, earlier)
     if @listed.has(host) { return false }
@@ -101,6 +101,13 @@ fn Rules.add_section(edit self, words: [[u8]], earlier: ProofOnly<List<Line>>) -
   }
 
   not words.is_empty()
+}
+
+// Reads a host as an http link would, or returns none if such a link couldn't have it.
+fn parse_site_host(word: [u8]) -> List<u8>? {
+  var host = authority.parse_host(word) catch _ { return none }
+  authority.remove_final_dots(edit host)
+  if host.is_empty() { none } else { host }
 }
 
 fn RuleSet.add(edit self, keyword: [u8], words: [[u8]]) -> Bool {

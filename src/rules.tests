@@ -31,7 +31,17 @@ test "a host in brackets has to be an address" {
 test "a host can't be named twice, however it's spelled" {
   expect bad_line(each("site h H", "site h g %68", "site é %c3%a9")) == 1
   expect bad_line("site g h\nsite i H") == 2
-  expect bad_line("site h h. 127.1 127.0.0.1") is none
+  expect bad_line("site h .h 127.1 127.0.0.1") is none
+}
+
+test "a host with and without a final dot is named twice" {
+  expect bad_line(each("site example.com EXAMPLE.com.", "site h%2e h", "site h. h..")) == 1
+  expect bad_line("site a.example.\nsort\nsite a.example") == 3
+  expect bad_line("site [v1.a] [v1.a.]") is none
+}
+
+test "a host can't be just dots, or have one after its brackets" {
+  expect bad_line("site {each("", "g ")}{each(".", "..", "%2E", "[::1].")}") == 1
 }
 
 test "the first bad line is reported, and every line counts" {

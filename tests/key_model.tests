@@ -18,8 +18,11 @@ table Name | written: Str | normal: Str {
 table Host | written: Str | normal: Str {
   h        | "h"          | "h"
   capital  | "H"          | "h"
+  dotted   | "h."         | "h"
   www      | "www.h"      | "www.h"
+  two_dots | "www.h.%2e"  | "www.h"
   ipv6     | "[0::1]"     | "[::1]"
+  future   | "[v1.h.]"    | "[v1.h.]"
 }
 
 type Rule = secure | sort | session(Name) | index(Name) | drop(Name)

@@ -28,6 +28,13 @@ test "a final dot on a URL's host never makes another key" {
   expect key("site a b\nsecure", "ftp://b./") == "ftp://b/"
 }
 
+test "a listed host loses its final dot" {
+  rules = "site example.com. www.example.com\nsecure"
+  expect key(rules, each("http://www.example.com./a", "http://example.com/a"))
+    == "https://example.com/a"
+  expect key("site 127.0.0.1%2e b..", "http://b/") == "http://127.0.0.1/"
+}
+
 test "http becomes https unless the normal form has a port" {
   expect key("secure", each("http://h", "http://h:80", "http://h:", "https://h:443"))
     == "https://h/"
