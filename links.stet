@@ -32,7 +32,9 @@ pub type Url {
       and @path.starts_with("/")
       and (server.port is none or server.port != default_port(@scheme))
   }
-  claim if rfc.needs_host(@scheme) { @authority is some(server) and server.host.size > 0 }
+  claim if rfc.needs_host(@scheme) {
+    @authority is some(server) and authority.is_normal_web_host(server.host)
+  }
   claim escapes.is_tidy(@path, :path) and paths.has_no_dot_segments(@path)
   claim reference.is_absent_or_tidy(@query, :query)
   claim reference.is_absent_or_tidy(@fragment, :fragment)

@@ -64,7 +64,22 @@ pub fn parse_host(text: [u8]) -> List<u8> fails Problem {
 // Takes a host in normal form, where `%2E` is already a dot, and an address in brackets can't end
 // in one. Every final dot goes, or normalizing again would remove another.
 pub fn remove_final_dots(edit host: List<u8>) {
-  while host.ends_with(".") { host.truncate(host.size - 1) }
+  proved require is_normal_host(host)
+
+  claim is_normal_host(host) and not host.ends_with(".")
+  claim rfc.host(host) == rfc.web_host(old host)
+  claim if not (old host).ends_with(".") { host == old host }
+
+  while host.ends_with(".") {
+    invariant is_normal_host(host) and rfc.web_host(host) == rfc.web_host(old host)
+    invariant if not (old host).ends_with(".") { host == old host }
+    decreases host.size
+
+    proof final_dot(host)
+    host.truncate(host.size - 1)
+  }
+
+  proof final_dot(host)
 }
 
 const lower_hex = ascii_set("0123456789abcdef")
@@ -175,6 +190,10 @@ pub spec fn is_normal_host(host: [u8]) -> Bool {
       and inside == addr.text_of(address))
 }
 
+pub spec fn is_normal_web_host(host: [u8]) -> Bool {
+  is_normal_host(host) and host.size > 0 and not host.ends_with(".")
+}
+
 spec fn spells_future_address(text: [u8]) -> Bool {
   if not text.starts_with("v") { return false }
   dot = text.skip(1, lower_hex)
@@ -233,6 +252,20 @@ proof fn host_characters(host: [u8]) {
   if host.starts_with("[") and addr.parse_spec(host[1..host.size - 1]) is some(address) {
     ipv6_characters(address)
   }
+}
+
+// A normal host means a name with a final dot just when its last byte is one.
+pub proof fn final_dot(host: [u8]) {
+  require is_normal_host(host)
+
+  claim if host.ends_with(".") {
+    rest = host[..host.size - 1]
+    is_normal_host(rest) and rfc.web_host(rest) == rfc.web_host(host)
+  } else {
+    rfc.web_host(host) == rfc.host(host)
+  }
+
+  if not host.starts_with("[") { escapes.final_dot(host) }
 }
 
 // Nothing in an authority could be taken for the end of it.

@@ -145,6 +145,19 @@ pub spec fn host(text: [u8]) -> Host {
   }
 }
 
+// What a host means under http, https, ws, wss and ftp, where it's a DNS name or an address.
+pub spec fn web_host(text: [u8]) -> Host { without_final_dots(host(text)) }
+
+pub spec fn without_final_dots(named: Host) -> Host {
+  if named is :name(name) { :name(before_final_dots(name)) } else { named }
+}
+
+pub spec fn before_final_dots(name: [Int]) -> [Int] {
+  if name.last() == dot { before_final_dots(name[..name.size - 1]) } else { name }
+}
+
+pub spec fn is_empty_host(named: Host) -> Bool { named is :name(name) and name.size == 0 }
+
 pub spec fn is_readable_host(text: [u8]) -> Bool {
   inside = in_brackets(text) else return is_readable(text, :host)
   addr.parse_spec(inside) is some(:v6(_, _)) or is_future_address(inside.lower_ascii())
@@ -349,7 +362,7 @@ pub spec fn is_readable_on(page: Meaning, link: [u8]) -> Bool {
 pub spec fn lacks_host(url: Meaning) -> Bool {
   if not needs_host(url.scheme else []) { return false }
   named = url.server else return true
-  named.host is :name(name) and name.size == 0
+  is_empty_host(named.host)
 }
 
 pub spec fn needs_host(scheme: [u8]) -> Bool { scheme is "http" | "https" | "ws" | "wss" | "ftp" }
@@ -381,13 +394,18 @@ pub spec fn resolve(base: Meaning, link: Meaning) -> Meaning {
 }
 
 // After a host, the scheme's default port means the same as none, and an empty path the same as
-// `/`.
+// `/`. Under a scheme that needs a host, a name means the same without its final dots.
 pub spec fn without_defaults(url: Meaning) -> Meaning {
   named = url.server else return url
-  is_default = named.port == default_port(url.scheme else [])
+  scheme = url.scheme else []
+  is_default = named.port == default_port(scheme)
   Meaning {
     ..url,
-    server: Server { ..named, port: if is_default { none } else { named.port } },
+    server: Server {
+      ..named,
+      host: if needs_host(scheme) { without_final_dots(named.host) } else { named.host },
+      port: if is_default { none } else { named.port },
+    },
     path: if url.path.size == 0 { [slash] } else { url.path },
   }
 }

@@ -50,16 +50,20 @@ pub spec fn is_name(word: [u8], component: Component) -> Bool {
 
 pub spec fn are_new_hosts(words: [[u8]], earlier: [Line]) -> Bool {
   words.size > 0 and every at in 0..words.size {
-    rfc.is_readable_host(words[at])
-      and not lists(words[..at], rfc.host(words[at]))
-      and section_of(rfc.host(words[at]), earlier).size == 0
+    is_host(words[at])
+      and not lists(words[..at], rfc.web_host(words[at]))
+      and section_of(rfc.web_host(words[at]), earlier).size == 0
   }
+}
+
+pub spec fn is_host(word: [u8]) -> Bool {
+  rfc.is_readable_host(word) and not rfc.is_empty_host(rfc.web_host(word))
 }
 
 // What the lines of an accepted text mean. A section is known by the words of its `site` line.
 
 pub spec fn lists(section: [[u8]], host: rfc.Host) -> Bool {
-  any word in section { rfc.host(word) == host }
+  any word in section { rfc.web_host(word) == host }
 }
 
 // This is empty if no section lists the host.

@@ -17,7 +17,7 @@ pub type Rules {
   listed: Map<List<u8>, Int> = Map(),
 }
   claim every host, at in @listed {
-    0 <= at < @sections.size and authority.is_normal_host(host) and host.size > 0
+    0 <= at < @sections.size and authority.is_normal_web_host(host)
   }
   claim every at, section in @sections { @listed.get(section.first_host) == at }
 
@@ -83,7 +83,7 @@ fn Rules.add_rule(edit self, keyword: [u8], words: [[u8]]) -> Bool {
 }
 
 fn Rules.add_section(edit self, words: [[u8]], earlier: ProofOnly<List<Line>>) -> Bool {
-  proved require @follows(earlier) and every word in words { word.size > 0 }
+  proved require @follows(earlier)
 
   claim result == rule_text.are_new_hosts(words, earlier)
   claim if result { @adds_section(old self, words) }
@@ -105,6 +105,11 @@ fn Rules.add_section(edit self, words: [[u8]], earlier: ProofOnly<List<Line>>) -
 
 // Reads a host as an http link would, or returns none if such a link couldn't have it.
 fn parse_site_host(word: [u8]) -> List<u8>? {
+  claim (result is not none) == rule_text.is_host(word)
+  claim if result is some(host) {
+    authority.is_normal_web_host(host) and rfc.host(host) == rfc.web_host(word)
+  }
+
   var host = authority.parse_host(word) catch _ { return none }
   authority.remove_final_dots(edit host)
   if host.is_empty() { none } else { host }
@@ -221,7 +226,7 @@ spec fn Rules.follows_for(self, host: [u8], lines: [Line]) -> Bool {
   is_in_last = rule_text.lists(rule_text.last_section(lines), rfc.host(host))
   (if @listed.get(host) is some(at) {
     section.size > 0
-      and rfc.host(@sections[at].first_host) == rfc.host(section[0])
+      and rfc.host(@sections[at].first_host) == rfc.web_host(section[0])
       and is_in_last == (at == @sections.size - 1)
   } else {
     section.size == 0 and not is_in_last
@@ -260,7 +265,7 @@ pub proof fn a_site_has_the_rules_in_the_text(
   claim if section.size == 0 {
     site.host == host
   } else {
-    rfc.host(site.host) == rfc.host(section[0])
+    rfc.host(site.host) == rfc.web_host(section[0])
   }
 
   claim site.is_secure() == rule_text.applies(:secure, meant, lines)

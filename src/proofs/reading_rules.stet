@@ -20,7 +20,7 @@ spec fn Rules.adds_section(self, before: Rules, words: [[u8]]) -> Bool {
     and @sections.size == last + 1
     and identical(@sections[..last], before.sections)
     and words.size > 0
-    and rfc.host(@sections[last].first_host) == rfc.host(words[0])
+    and rfc.host(@sections[last].first_host) == rfc.web_host(words[0])
     and (every rule: Rule { not @sections[last].rules.has(rule) })
     and every host: List<u8> {
       is_new = authority.is_normal_host(host) and rule_text.lists(words, rfc.host(host))
@@ -58,9 +58,9 @@ proof fn one_more_host(words: [[u8]], at: Int, earlier: [Line]) {
   require 0 <= at < words.size, at == 0 or rule_text.are_new_hosts(words[..at], earlier)
 
   claim rule_text.are_new_hosts(words[..at + 1], earlier)
-    == (rfc.is_readable_host(words[at])
-      and not rule_text.lists(words[..at], rfc.host(words[at]))
-      and rule_text.section_of(rfc.host(words[at]), earlier).size == 0)
+    == (rule_text.is_host(words[at])
+      and not rule_text.lists(words[..at], rfc.web_host(words[at]))
+      and rule_text.section_of(rfc.web_host(words[at]), earlier).size == 0)
 }
 
 proof fn host_has_one_spelling(host: List<u8>) {
