@@ -3,7 +3,7 @@
 // Text goes in and out as bytes, since a link from a page needn't be valid UTF-8. What comes out
 // is always printable ASCII.
 
-part proofs/normal_form, proofs/written_links, proofs/shared_keys
+part proofs/normal_form, proofs/written_links, proofs/shared_keys, proofs/final_dots
 
 // A panic would abort the caller's whole process.
 must not panic
@@ -453,6 +453,33 @@ spec fn has_no_controls(text: [u8]) -> Bool {
   every byte in text { byte >= ' ' and byte != 0x7f }
 }
 
+// Whether the second link is the first with one more dot after its host name, escaped or not.
+spec fn adds_a_final_dot(a: [u8], b: [u8]) -> Bool {
+  a_server = rfc.split(a).server else return false
+  b_server = rfc.split(b).server else return false
+  (first, second) = (rfc.split_server(a_server), rfc.split_server(b_server))
+  rfc.Written { ..rfc.split(a), server: none } == rfc.Written { ..rfc.split(b), server: none }
+    and first.userinfo == second.userinfo
+    and first.port == second.port
+    and is_name_with_a_dot(second.host, first.host)
+}
+
+spec fn is_name_with_a_dot(host: [u8], name: [u8]) -> Bool {
+  not name.starts_with("[") and (host == name + "." or host == name + "%2E" or host == name + "%2e")
+}
+
+// Whether the URL has the host that's written, less nothing but a web name's final dots.
+spec fn Url.is_on(self, written: [u8]) -> Bool {
+  server = @meaning().server else return false
+  if @scheme is "http" | "https" | "ws" | "wss" | "ftp" and rfc.host(written) is :name(given) {
+    server.host is :name(kept)
+      and rfc.begins(given, kept)
+      and every at in kept.size..given.size { given[at] == '.' }
+  } else {
+    server.host == rfc.host(written)
+  }
+}
+
 spec fn Parameter.spelled(self) -> [u8] {
   if @value is some(value) { @name + "=" + value } else { @name }
 }
@@ -486,6 +513,7 @@ pub proof fn a_web_address_shows_its_host(url: Url) {
   claim if url.parts().scheme is "http" | "https" | "ws" | "wss" | "ftp" {
     url.parts().host is some(host)
       and host.text.size > 0
+      and not host.text.ends_with(".")
       and rfc.written_host(url.text()) == host.text
       and rfc.written_host(url.page()) == host.text
   }
@@ -514,6 +542,33 @@ pub proof fn a_fragment_never_changes_the_page(page: Url, a: [u8], b: [u8]) {
   if parse(a) returns first and parse(b) returns second {
     pages_match_just_when_meanings_do(first, second)
   }
+}
+
+// The two give one Url, and so one page and one key. A link may take its scheme from the page.
+pub proof fn a_final_dot_never_makes_another_url(page: Url, a: [u8], b: [u8]) {
+  require adds_a_final_dot(a, b) or adds_a_final_dot(b, a)
+  require (rfc.reference(a).scheme else page.scheme[..]) is "http" | "https" | "ws" | "wss" | "ftp"
+
+  claim if page.resolve(a) returns url { page.resolve(b) == url }
+  claim if parse(a) returns url { parse(b) == url }
+
+  if adds_a_final_dot(a, b) { read_alike(a, b) } else { read_alike(b, a) }
+  if page.resolve(a) returns first and page.resolve(b) returns second {
+    has_one_spelling(first, second)
+  }
+
+  if parse(a) returns first and parse(b) returns second { has_one_spelling(first, second) }
+}
+
+// So leaving out dots never sends the checker to another site.
+pub proof fn a_host_loses_only_final_dots(page: Url, link: [u8]) {
+  claim if rfc.written_host(link) is some(host) and page.resolve(link) returns url {
+    url.is_on(host)
+  }
+
+  claim if rfc.written_host(link) is some(host) and parse(link) returns url { url.is_on(host) }
+
+  if rfc.written_host(link) is some(host) and rfc.host(host) is :name(name) { only_dots_go(name) }
 }
 
 // So no link can put a space, a line break or a zero byte in a request that the checker sends.
