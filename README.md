@@ -8,10 +8,14 @@ The normal form has the scheme and host in lower case, no dot segments, one spel
 and IPv6 address, at least `/` after a host, and no default port for http, https, ws, wss or ftp.
 NOTES.md says what happens to links that aren't strictly valid.
 
-Under those five schemes, an address whose host is missing or empty is refused with `no_host`, even
-if it has a user or a port. So is a link that would lead to one, such as `///other/x` on an https
-page. No host is guessed, and the link isn't read as relative, so the RFC's own example `http:g` is
-refused. Other schemes need no host.
+Under those five schemes, a host name means the same without its final dots, and is written without
+them, so `https://example.com./` is `https://example.com/`. A host in brackets or under another
+scheme keeps its dots.
+
+Under the same five, an address whose host is missing, empty or only dots is refused with `no_host`,
+even if it has a user or a port. So is a link that would lead to one, such as `///other/x` on an
+https page. No host is guessed, and the link isn't read as relative, so the RFC's own example
+`http:g` is refused. Other schemes need no host.
 
 ## Build it and try it
 
@@ -106,14 +110,15 @@ A key starts as the normal form without its fragment. Under http and https, the 
 
 Rules add up, and those before the first section apply to every host. Where any `drop` or `sort`
 applies, empty parameters go too, and so does a `?` with nothing after it. Hosts and names are tidied
-as in a link, so `%73id` matches `sid`, and case matters in names but not in hosts.
+as in an http link, so `%73id` matches `sid`, `example.com.` is `example.com`, and case matters in
+names but not in hosts.
 
 A line ends in LF or CRLF, and spaces and tabs separate its words. A blank line is ignored, as is one
 whose first word begins with `#`. The whole text is refused, with the number of its first bad line,
 if a line has:
 
 - an unknown first word, no hosts or names where they're needed, or anything after `secure` or `sort`;
-- a host that a link couldn't have, that has a user, port or path, or that's already been named;
+- a host that an http link couldn't have, that has a user, port or path, or that's already named;
 - a name that holds any of `/ ? # & = ;`, or that its part of a link would refuse.
 
 ## What's proved
@@ -125,8 +130,12 @@ so read it to judge the proofs. In a meaning, `a` and `%61` are the same, and `/
 - An address or a link is refused just when that file says so. All others are accepted or repaired.
 - A refused address or link really has the problem that it's reported with. If it has several, any
   of them may be reported.
-- Every http, https, ws, wss or ftp URL has a host that isn't empty, and the host in its parts is
-  the one that's written in its normal form and its `page`.
+- Every http, https, ws, wss or ftp URL has a host that isn't empty and doesn't end in a dot, and the
+  host in its parts is the one that's written in its normal form and its `page`.
+- Under those five schemes, an address or a link gives the same URL with or without a `.` or `%2E`
+  after its host name, or is refused both ways. So it has the same `page` and key.
+- An address or a link that names a host, and isn't refused, leads to that host. Nothing is left out
+  of it but a name's final dots, and those only under the five schemes.
 - A fragment with no control character never gets an address or a link refused, and never changes
   its `page`. That covers a stray `%`, as in `b.html#100%`.
 - A link that isn't refused leads where section 5.2 says, from any page, with or without a host.
