@@ -72,14 +72,11 @@ pub fn remove_final_dots(edit host: List<u8>) {
 
   while host.ends_with(".") {
     invariant is_normal_host(host) and rfc.web_host(host) == rfc.web_host(old host)
-    invariant if not (old host).ends_with(".") { host == old host }
     decreases host.size
 
     proof final_dot(host)
     host.truncate(host.size - 1)
   }
-
-  proof final_dot(host)
 }
 
 const lower_hex = ascii_set("0123456789abcdef")

@@ -183,6 +183,7 @@ pub proof fn final_dot(name: [u8]) {
   }
 
   if name.ends_with(".") {
+    // No escape ends in a dot, so what's before one is tidy too.
     tidy_texts_join(name[..name.size - 1], ".", :host)
   } else if name.size > 0 {
     final_dot(name[if name[0] == '%' { 3 } else { 1 }..])

@@ -279,6 +279,8 @@ pub proof fn a_site_has_the_rules_in_the_text(
   }
 
   prove rules.follows_for(host, lines)
+
+  // A site's two sets hold all of its host's rules between them.
   prove every rule: Rule {
     (site.everywhere.has(rule) or site.own.has(rule)) == rule_text.applies(rule, meant, lines)
   }

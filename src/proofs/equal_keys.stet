@@ -16,7 +16,6 @@ pub proof fn path_is_its_own_key(text: [u8], site: Site) {
   segments_read_back(text, site)
   prove every at in 0..kept.size { kept_of_segment(kept[at], site) == kept[at] } by {
     segment_is_its_own_key(text.parts('/')[at], site)
-    segment_stays_normal([], site)
   }
 }
 
