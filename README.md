@@ -123,58 +123,79 @@ if a line has:
 
 ## What's proved
 
-src/rfc.stet says what a link means and which links are refused, by RFC 3986 and the choices in
-NOTES.md. It calls none of the library's code. "Means" and "leads" below are as that file has them,
-so read it to judge the proofs. In a meaning, `a` and `%61` are the same, and `/` and `%2F` aren't.
+The proofs hold the library to src/rfc.stet, which says what a link means and which links are
+refused, by RFC 3986 and the choices in NOTES.md. It calls none of the library's code. "Means" and
+"leads" below are as that file has them, so `a` means the same as `%61`, and `/` doesn't mean the
+same as `%2F`. That isn't always how a browser or curl reads a link:
 
-- An address or a link is refused just when that file says so. All others are accepted or repaired.
+- An IPv4 address is four decimal numbers with no leading zeros. So `127.1` and `2130706433` are
+  names, though curl fetches both from 127.0.0.1. Don't rely on the parts alone to keep a checker off
+  an address.
+- Only ASCII letters have a case, and there's no Punycode. So `BÜCHER.example`, `bücher.example` and
+  `xn--bcher-kva.example` are three hosts.
+- Every path loses its dot segments, which can change the content of a `data:` or `javascript:` link.
+
+### Reading a link
+
+- An address or a link is refused just when src/rfc.stet says so. All others are accepted or repaired.
 - A refused address or link really has the problem that it's reported with. If it has several, any
   of them may be reported.
-- Every http, https, ws, wss or ftp URL has a host that isn't empty and doesn't end in a dot, and the
-  host in its parts is the one that's written in its normal form and its `page`.
-- Under those five schemes, an address or a link gives the same URL with or without a `.` or `%2E`
-  after its host name, or is refused both ways. So it has the same `page` and key.
-- An address or a link that names a host, and isn't refused, leads to that host. Nothing is left out
-  of it but a name's final dots, and those only under the five schemes.
-- A fragment with no control character never gets an address or a link refused, and never changes
-  its `page`. That covers a stray `%`, as in `b.html#100%`.
-- A link that isn't refused leads where section 5.2 says, from any page, with or without a host.
-  That covers where it's split, how the paths are merged, the dot segments, and which query is kept.
-- The text that normalizing gives means what the whole address did, and the text that resolving
-  gives means where the link leads. So an escaped slash stays escaped, and a port is left out only
-  if it's the default of http, https, ws, wss or ftp.
+- A link that isn't refused leads where section 5.2 of the RFC says, from any page, with or without
+  a host.
+- Such a link keeps the page's scheme, user, host and port, unless it begins with `//` (after any
+  whitespace) or has a colon in its first segment.
+- What follows the `#` never changes the `page`, and only a control character there gets an address
+  or a link refused. So the stray `%` in `b.html#100%` does no harm.
+- The parts are the URL's own components, with the scheme's default for a missing port, and the
+  right kind and bytes for an IP address.
+- The segments are the path, after any first slash, cut at every slash. The parameters are the query
+  cut at every `&`, without the empty ones, each named up to its first `=`.
+
+### Hosts
+
+- An address or a link that names a host, and isn't refused, leads to that host. Only a name's final
+  dots are left out, and only under http, https, ws, wss and ftp.
+- Under those five schemes, a `.` or `%2E` after a host name makes no difference. The URL, its `page`
+  and its key are the same, or it's refused both ways.
+- Under those five, every URL has a host that isn't empty and doesn't end in a dot. Its parts, its
+  normal form and its `page` all have that same host.
+
+### Normal forms and written links
+
+- A normal form means what the address did, or where the link leads. So an escaped slash stays
+  escaped, and a port is left out only if it's the default of one of the five schemes.
 - Two addresses get the same normal form just when they mean the same. Two URLs get the same `page`
   just when they mean the same apart from their fragments.
 - Normalizing twice gives the same text as normalizing once, and the second time is never refused.
-- A link that doesn't begin with `//` (after any whitespace), and has no colon in its first segment,
-  keeps the page's scheme, user, host and port, unless it's refused.
-- A link that the library writes resolves to the normalized target.
 - Normal forms, pages and written links are printable ASCII, with no space or line break.
-- A written link is relative whenever the target has the page's scheme and a host, and it's empty
-  just when the target is the page without its fragment. Within a site, it has a path only if it
-  needs one. No valid path to the target is shorter, except by dropping the slash of a final `./`
-  or `../`, and one from the root never wins a tie.
-- The parts are the URL's own components, with the scheme's default for a missing port, and the
-  right kind and bytes for a numeric address. The segments are the path cut at every slash. The
-  parameters are the query cut at every `&`, without the empty ones, each named up to its first `=`.
+- A link that the library writes for a page resolves, on that page, to the normalized target.
+- A written link is relative whenever the target has a host and the page's scheme. It's empty just
+  when the target is the page without its fragment.
+- If such a target also has the page's user, host and port, the link has a path only if it needs one.
+  That path is the shortest valid one, except that a final `./` or `../` keeps its slash. It begins
+  at the root only if that's shorter.
 
-For keys, src/rule_text.stet says in the same way what a text of rules means and which lines are bad.
-`is_key_of` in links.stet, with the end of src/keys.stet, says what the rules do to a URL.
+### Rules and keys
+
+src/rule_text.stet says what a text of rules means and which lines are bad. `is_key_of` in
+links.stet, with the end of src/keys.stet, says what the rules do to a URL.
 
 - A text of rules is refused just when it has a bad line, and with the number of the first.
-- A key is made with just the rules that the text gives the URL's host, and is what the table in
-  Keys says.
+- A key is made with just the rules that the text gives the URL's host, as the table in Keys says.
 - A key is a normal form, and is its own key under the same rules.
-- Two http or https URLs share a key just when they have the same user and port, the same host or
-  two of one section, and the same scheme, segments and query once the rules are applied. A URL with
-  another scheme shares a key only with those that have its `page`.
-- If no section lists a URL's host, and no rule applies to every host, its key is its `page`. So it
-  is for every URL under an empty text.
+- Two http or https URLs share a key just when they differ only in their fragments and in ways that
+  the rules allow. So they need the same user and port, and the same host or two of one section.
+- A URL with another scheme shares a key only with those that have its `page`.
+- If no section lists a URL's host, and there's no rule before the first section, its key is its
+  `page`. So under an empty text, every key is the `page`.
 
-No input makes any call panic or loop forever, given enough memory.
+### Every call
 
-The proofs stop at the exported functions, and rely on those in Stet's standard library, which reads
-and prints the IP addresses, sorts, and looks up hosts and names.
+No address, link or text of rules makes a call panic or loop forever, given enough memory.
+
+The proofs stop at the exported functions, so they assume that C keeps to the rules in links.h. They
+also rely on the proofs in Stet's standard library, which reads and prints the IP addresses, sorts,
+and looks up hosts and names.
 
 ## What's only tested
 
