@@ -293,6 +293,46 @@ test "a host in brackets, or under another scheme, keeps its final dot" {
   expect page.resolve("http://example.com./b").text() == "http://example.com/b"
 }
 
+test "a web host that ends in a number is refused unless it's a plain IPv4 address" {
+  address = each(
+    "http://127.1/",
+    "http://2130706433/",
+    "https://0177.0.0.1/",
+    "ws://0x7f.0.0.1/",
+    "wss://0X7F000001/",
+    "ftp://127.%31.:21/",
+    "http://1.2.3.256/",
+    "http://1.2.3.04/",
+    "http://example.09/",
+    "http://0x/",
+  )
+
+  expect parse(address) fails :unclear_address
+  expect normalize(address) fails :unclear_address
+}
+
+test "a link is refused for a numeric host just if it would lead to a web address" {
+  expect resolved("https://example.com/", "//127.1/x") fails :unclear_address
+  expect resolved("git://h/", "http://127.1/x") fails :unclear_address
+  expect resolved("git://h/", "//127.1/x") == "git://127.1/x"
+}
+
+test "other hosts with digits are still addresses or names" {
+  expect normal("http://127.0.0.1./") == "http://127.0.0.1/"
+  expect host_kind("127.0.0.1.") == :ipv4([127, 0, 0, 1])
+
+  address = each("http://163.com/", "http://1.2.3.4a/", "http://h1/", "http://0xg/", "git://127.1/")
+  expect normal(address) == address
+  expect parse(address).parts().host?.kind == :name
+  expect host_kind("[v1.127.1]") == :future_address
+}
+
+test "a numeric host doesn't hide another problem" {
+  expect parse("//127.1/") fails :no_scheme
+  expect parse("http://127.1:65536/") fails :bad_port
+  expect parse("http://127.1/100%") fails :bad_escape
+}
+
 fn link(base: Str, target: Str) -> Text { parse(base).link_to(parse(target)).utf8_lossy() }
 
 test link {
@@ -467,4 +507,5 @@ test complaint {
   "http://[::g]/"       => "the host in brackets isn't an IP address"
   "http://h:65536/"     => "the port isn't a number from 0 to 65535"
   "http:///other/x"     => "the address has no host"
+  "http://127.1/"       => "the host ends in a number but isn't a plain IPv4 address"
 }

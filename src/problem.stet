@@ -6,4 +6,5 @@ pub table Problem | message: Str {
   bad_address     | "the host in brackets isn't an IP address"
   bad_port        | "the port isn't a number from 0 to 65535"
   no_host         | "the address has no host"
+  unclear_address | "the host ends in a number but isn't a plain IPv4 address"
 }

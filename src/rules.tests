@@ -44,6 +44,11 @@ test "a host can't be just dots, or have one after its brackets" {
   expect bad_line("site {each("", "g ")}{each(".", "..", "%2E", "[::1].")}") == 1
 }
 
+test "a host that ends in a number has to be a plain IPv4 address" {
+  expect bad_line("site {each("", "g ")}{each("127.1", "0X7f000001", "example.%39.")}") == 1
+  expect bad_line("site 127.0.0.1. 163.com h1") is none
+}
+
 test "the first bad line is reported, and every line counts" {
   expect bad_line("site [::1]\n\nsite [0::1]\nbogus") == 3
   expect bad_line("# why\r\n\r\n \nsecure\nbogus\nbogus\n") == 5

@@ -42,11 +42,13 @@ static void test_problems(void) {
   expect_refused(bytes("http://ann@[::g]"), links_Problem_bad_address);
   expect_refused(bytes("http://ann@h:65536"), links_Problem_bad_port);
   expect_refused(bytes("http://ann@:81/other?q#f"), links_Problem_no_host);
+  expect_refused(bytes("http://ann@127.1:81/a?q#f"), links_Problem_unclear_address);
 }
 
 // A caller may have been built with these numbers, or have stored them.
 _Static_assert(links_Problem_no_scheme == 0 && links_Problem_bad_escape == 1 && links_Problem_bad_character == 2 &&
-                   links_Problem_bad_address == 3 && links_Problem_bad_port == 4 && links_Problem_no_host == 5,
+                   links_Problem_bad_address == 3 && links_Problem_bad_port == 4 && links_Problem_no_host == 5 &&
+                   links_Problem_unclear_address == 6,
                "each problem keeps its number");
 
 static void test_parts(void) {
