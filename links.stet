@@ -480,6 +480,13 @@ spec fn Url.is_on(self, written: [u8]) -> Bool {
   }
 }
 
+spec fn ends_in_number(host: [u8]) -> Bool {
+  label = host[(host.find_last('.') else -1) + 1..]
+  (label.size > 0 and every byte in label { digit_of(byte) < 10 })
+    or ((label.starts_with("0x") or label.starts_with("0X"))
+      and every byte in label[2..] { digit_of(byte) < 16 })
+}
+
 spec fn Parameter.spelled(self) -> [u8] {
   if @value is some(value) { @name + "=" + value } else { @name }
 }
@@ -521,6 +528,15 @@ pub proof fn a_web_address_shows_its_host(url: Url) {
   spec page = Url { ..url, fragment: none }
   if url.spelled().size <= 1 << 48 { spells_its_meaning(url) }
   if page.spelled().size <= 1 << 48 { spells_its_meaning(page) }
+}
+
+// So a checker that goes by the parts never takes a numeric address for a name.
+pub proof fn a_web_host_that_ends_in_a_number_is_an_address(url: Url) {
+  claim if url.parts().scheme is "http" | "https" | "ws" | "wss" | "ftp"
+      and url.parts().host is some(host)
+      and ends_in_number(host.text) {
+    host.kind is :ipv4(_)
+  }
 }
 
 // So a stray % in a fragment never gets a link refused, or takes it to another page.

@@ -188,7 +188,10 @@ pub spec fn is_normal_host(host: [u8]) -> Bool {
 }
 
 pub spec fn is_normal_web_host(host: [u8]) -> Bool {
-  is_normal_host(host) and host.size > 0 and not host.ends_with(".")
+  is_normal_host(host)
+    and host.size > 0
+    and not host.ends_with(".")
+    and not rfc.is_unclear_host(rfc.host(host))
 }
 
 spec fn spells_future_address(text: [u8]) -> Bool {

@@ -158,6 +158,31 @@ pub spec fn before_final_dots(name: [Int]) -> [Int] {
 
 pub spec fn is_empty_host(named: Host) -> Bool { named is :name(name) and name.size == 0 }
 
+// Whether the host ends in a number, but isn't four decimal numbers with no leading zeros.
+pub spec fn is_unclear_host(named: Host) -> Bool {
+  opaque
+
+  named is :name(name) and is_number(last_label(name)) and not is_ipv4(name)
+}
+
+pub spec fn last_label(name: [Int]) -> [Int] {
+  name[(name.find_last_where(item => item == dot) else -1) + 1..]
+}
+
+pub spec fn is_number(label: [Int]) -> Bool {
+  if begins(label, ['0', 'x']) {
+    every item in label[2..] { '0' <= item <= '9' or 'a' <= item <= 'f' }
+  } else {
+    label.size > 0 and every item in label { '0' <= item <= '9' }
+  }
+}
+
+pub spec fn is_ipv4(name: [Int]) -> Bool {
+  any text: List<u8> {
+    parsed_ipv4(text) is not none and meaning(text, :host) == name
+  }
+}
+
 pub spec fn is_readable_host(text: [u8]) -> Bool {
   inside = in_brackets(text) else return is_readable(text, :host)
   addr.parse_spec(inside) is some(:v6(_, _)) or is_future_address(inside.lower_ascii())
@@ -255,6 +280,7 @@ pub spec fn address_has_problem(text: [u8], problem: Problem) -> Bool {
   match problem {
     :no_scheme => split(text).scheme is none
     :no_host => lacks_host(address(text))
+    :unclear_address => has_unclear_host(address(text))
     else => link_has_problem(text, problem)
   }
 }
@@ -262,6 +288,7 @@ pub spec fn address_has_problem(text: [u8], problem: Problem) -> Bool {
 pub spec fn has_problem_on(page: Meaning, link: [u8], problem: Problem) -> Bool {
   match problem {
     :no_host => lacks_host(resolve(page, reference(link)))
+    :unclear_address => has_unclear_host(resolve(page, reference(link)))
     else => link_has_problem(link, problem)
   }
 }
@@ -351,18 +378,24 @@ pub spec fn address(text: [u8]) -> Meaning {
 }
 
 pub spec fn is_readable_address(text: [u8]) -> Bool {
-  is_readable_link(text) and split(text).scheme is not none and not lacks_host(address(text))
+  is_readable_link(text) and split(text).scheme is not none and not has_bad_host(address(text))
 }
 
 pub spec fn is_readable_on(page: Meaning, link: [u8]) -> Bool {
-  is_readable_link(link) and not lacks_host(resolve(page, reference(link)))
+  is_readable_link(link) and not has_bad_host(resolve(page, reference(link)))
 }
+
+spec fn has_bad_host(url: Meaning) -> Bool { lacks_host(url) or has_unclear_host(url) }
 
 // Whether the scheme needs a host, and it's missing or empty (section 3.2.2).
 pub spec fn lacks_host(url: Meaning) -> Bool {
   if not needs_host(url.scheme else []) { return false }
   named = url.server else return true
   is_empty_host(named.host)
+}
+
+spec fn has_unclear_host(url: Meaning) -> Bool {
+  needs_host(url.scheme else []) and url.server is some(named) and is_unclear_host(named.host)
 }
 
 pub spec fn needs_host(scheme: [u8]) -> Bool { scheme is "http" | "https" | "ws" | "wss" | "ftp" }

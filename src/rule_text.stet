@@ -57,7 +57,8 @@ pub spec fn are_new_hosts(words: [[u8]], earlier: [Line]) -> Bool {
 }
 
 pub spec fn is_host(word: [u8]) -> Bool {
-  rfc.is_readable_host(word) and not rfc.is_empty_host(rfc.web_host(word))
+  host = rfc.web_host(word)
+  rfc.is_readable_host(word) and not rfc.is_empty_host(host) and not rfc.is_unclear_host(host)
 }
 
 // What the lines of an accepted text mean. A section is known by the words of its `site` line.
