@@ -16,6 +16,8 @@
     allow. With no rules, the key is the page.
 12. Under http, https, ws, wss and ftp, a final dot on a host name never makes another page or
     another key.
+13. Under those five schemes, a host that ends in a number is an IPv4 address in the parts, or is
+    refused.
 
 ## Other rules
 - A link that isn't strictly RFC 3986 is repaired if it has only one reading, such as `my file.html`.
@@ -34,7 +36,7 @@
   but `%252E` and `。` aren't.
 - There, a host of nothing but dots is an empty one. So `http://./` is refused with `no_host`, and
   `site .` is a bad line.
-- `127.1` and `0x7f.0.0.1` are names, so they aren't merged with `127.0.0.1`.
+- Under other schemes, `127.1` and `0x7f.0.0.1` are names, so they aren't merged with `127.0.0.1`.
 - An IPv6 address is written as RFC 5952 says. One with a zone, such as `%25eth0`, is refused.
 - Anything but a port after a host in brackets, as in `[::1]8080` or `[::1].`, is reported as a bad
   character.

@@ -17,6 +17,12 @@ even if it has a user or a port. So is a link that would lead to one, such as `/
 https page. No host is guessed, and the link isn't read as relative, so the RFC's own example
 `http:g` is refused. Other schemes need no host.
 
+Under those five, a host that ends in a number is refused with `unclear_address` unless it's a plain
+IPv4 address, since curl fetches `127.1` and `2130706433` from 127.0.0.1. A host that isn't in brackets
+ends in a number if, tidied and without its final dots, its last label is one or more digits, or `0x`
+and zero or more hex digits. A name can still lead to a private address, as `localhost` and full-width
+digits do. So a checker that has to stay off those must also check the address that it connects to.
+
 ## Build it and try it
 
     stet release links.stet --lib c -o out
@@ -128,9 +134,8 @@ refused, by RFC 3986 and the choices in NOTES.md. It calls none of the library's
 "leads" below are as that file has them, so `a` means the same as `%61`, and `/` doesn't mean the
 same as `%2F`. That isn't always how a browser or curl reads a link:
 
-- An IPv4 address is four decimal numbers with no leading zeros. So `127.1` and `2130706433` are
-  names, though curl fetches both from 127.0.0.1. Don't rely on the parts alone to keep a checker off
-  an address.
+- An IPv4 address is four decimal numbers with no leading zeros. So `http://127.1/` is refused, and
+  the host of `git://127.1/` is a name.
 - Only ASCII letters have a case, and there's no Punycode. So `BÜCHER.example`, `bücher.example` and
   `xn--bcher-kva.example` are three hosts.
 - Every path loses its dot segments, which can change the content of a `data:` or `javascript:` link.
@@ -159,6 +164,7 @@ same as `%2F`. That isn't always how a browser or curl reads a link:
   and its key are the same, or it's refused both ways.
 - Under those five, every URL has a host that isn't empty and doesn't end in a dot. Its parts, its
   normal form and its `page` all have that same host.
+- Under those five, a host that ends in a number is an IPv4 address in the parts, or is refused.
 
 ### Normal forms and written links
 

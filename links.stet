@@ -8,7 +8,7 @@ part proofs/normal_form, proofs/written_links, proofs/shared_keys, proofs/final_
 // A panic would abort the caller's whole process.
 must not panic
 
-import ./src/authority { Authority, HostKind, remove_final_dots }
+import ./src/authority { Authority, HostKind, is_unclear_address, remove_final_dots }
 import ./src/escapes
 import ./src/keys
 import ./src/paths
@@ -177,7 +177,7 @@ export fn describe(problem: Problem) -> Str {
 
 // Leaves out a default port and a web host's final dots, and gives a host at least the path `/`
 // (section 6.2.3). Refuses a web address with no host, since a program that fetches one may take
-// its first segment for the host.
+// its first segment for the host. Also refuses one whose host may be an address in disguise.
 fn Url.new(
   take scheme: List<u8>,
   take authority: Authority?,
@@ -198,6 +198,7 @@ fn Url.new(
     edit server = authority else fail :no_host
     remove_final_dots(edit server.host)
     if server.host.is_empty() { fail :no_host }
+    if is_unclear_address(server.host) { fail :unclear_address }
   }
 
   if edit authority is some(server) {
@@ -537,6 +538,8 @@ pub proof fn a_web_host_that_ends_in_a_number_is_an_address(url: Url) {
       and ends_in_number(host.text) {
     host.kind is :ipv4(_)
   }
+
+  if url.authority is some(server) { authority.shows_if_it_is_unclear(server.host) }
 }
 
 // So a stray % in a fragment never gets a link refused, or takes it to another page.

@@ -457,10 +457,11 @@ test host_kind {
   "%31.2.3.4"     => :ipv4([1, 2, 3, 4])
   "[2001:db8::1]" => :ipv6([0x20, 0x01, 0x0d, 0xb8, 0, 0, 0, 0, 0, 0, 0, 0, 0, 0, 0, 1])
   "[v1.a]"        => :future_address
-  "1.2.3.256"     => :name
-  "1.2.3.04"      => :name
-  "127.1"         => :name
-  "0x7f.0.0.1"    => :name
+}
+
+test "under another scheme, a numeric host that isn't a plain address is a name" {
+  host = each("1.2.3.256", "1.2.3.04", "127.1", "0x7f.0.0.1")
+  expect parse("git://{host}/").parts().host?.kind == :name
 }
 
 fn segments(address: Str) -> List<Text> {

@@ -1,5 +1,7 @@
 // Reads and writes the part of a URL that follows `//` (RFC 3986, section 3.2).
 
+part proofs/numeric_hosts
+
 import addr
 import ./escapes
 import ./problem { Problem }
@@ -79,6 +81,21 @@ pub fn remove_final_dots(edit host: List<u8>) {
   }
 }
 
+// Returns whether the host ends in a number without being a plain IPv4 address. Programs read such
+// a host in different ways, and curl fetches `127.1` and `0x7f000001` from 127.0.0.1.
+pub fn is_unclear_address(host: [u8]) -> Bool {
+  proved require is_normal_host(host)
+
+  claim result == rfc.is_unclear_host(rfc.host(host)) by { shows_if_it_is_unclear(host) }
+
+  is_number(host.cut_last('.').1 else host) and addr.parse(host) is none
+}
+
+fn is_number(label: [u8]) -> Bool {
+  if label.strip_prefix("0x") is some(digits) { return digits.all(byte => lower_hex.has(byte)) }
+  not label.is_empty() and label.all(byte => byte.is_digit())
+}
+
 const lower_hex = ascii_set("0123456789abcdef")
 const future_characters = ascii_set("abcdefghijklmnopqrstuvwxyz0123456789-._~!$&'()*+,;=:")
 
@@ -120,7 +137,8 @@ pub fn Authority.write(self, edit out: List<u8>) {
   }
 }
 
-// Only four decimal numbers with no leading zeros make an IPv4 address, so `127.1` is a name.
+// Only four decimal numbers with no leading zeros make an IPv4 address, so `git://127.1` has a
+// name.
 pub fn Authority.host_kind(self) -> HostKind {
   claim if @is_normal() { result.describes(@host) }
 

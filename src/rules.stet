@@ -112,7 +112,7 @@ fn parse_site_host(word: [u8]) -> List<u8>? {
 
   var host = authority.parse_host(word) catch _ { return none }
   authority.remove_final_dots(edit host)
-  if host.is_empty() { none } else { host }
+  if host.is_empty() or authority.is_unclear_address(host) { none } else { host }
 }
 
 fn RuleSet.add(edit self, keyword: [u8], words: [[u8]]) -> Bool {

@@ -31,7 +31,7 @@ test "a host in brackets has to be an address" {
 test "a host can't be named twice, however it's spelled" {
   expect bad_line(each("site h H", "site h g %68", "site é %c3%a9")) == 1
   expect bad_line("site g h\nsite i H") == 2
-  expect bad_line("site h .h 127.1 127.0.0.1") is none
+  expect bad_line("site h .h 127.0.0.1") is none
 }
 
 test "a host with and without a final dot is named twice" {

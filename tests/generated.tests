@@ -1,6 +1,7 @@
 // Tries the rules on generated links, and compares the library with Stet's own `url`, which shares
 // none of its parsing or resolving.
 
+import addr
 import url as other
 import /links
 
@@ -24,6 +25,7 @@ table Piece       | text: Str {
   escaped_percent | "%25"
   escaped_letter  | "%43"
   host            | "//h"
+  numeric_host    | "//h.2.."
   ipv6            | "//[0::A]"
   port            | ":080"
 }
@@ -59,12 +61,21 @@ fn text_for_other(url: links.Url) -> Text {
 // `url` lets these through, though RFC 3986 doesn't. A stray % in a fragment isn't one.
 fn has_broken_escape(text: Str) -> Bool { text.cut('#').0.bytes.percent_decode() is none }
 
-// Of the schemes that are generated, only http needs a host. `url` keeps final dots, so it finds
-// one in `//./`.
-fn lacks_host(address: Str) -> Bool {
-  if not address.lower_ascii().starts_with("http:") { return false }
-  theirs = other.parse(with_unknown_scheme(address)) else return false
-  (theirs.raw_host else "").replace("%2e", ".").bytes.all(byte => byte == '.')
+// Of the schemes that are generated, only http has rules for its host. `url` keeps final dots, so
+// it finds a host in `//./`, and a name in `//2../`.
+fn web_host(address: Str) -> Text? {
+  if not address.lower_ascii().starts_with("http:") { return none }
+  theirs = try other.parse(with_unknown_scheme(address))
+  ascii((theirs.raw_host else "").replace("%2e", ".").trim_end_chars("."))
+}
+
+fn lacks_host(address: Str) -> Bool { web_host(address) == "" }
+
+// No piece has the `x` of a hex number.
+fn has_unclear_host(address: Str) -> Bool {
+  host = web_host(address) else return false
+  label = host.cut_last('.').1 else host[..]
+  not label.is_empty() and label.bytes.all(byte => byte.is_digit()) and addr.parse(host) is none
 }
 
 test "a normal form is a valid URL, and is its own normal form" (
@@ -84,6 +95,8 @@ test "what another parser accepts is accepted" (start: Start, pieces: List<Piece
     expect links.parse(address) fails :bad_escape
   } else if lacks_host(address) {
     expect links.parse(address) fails :no_host
+  } else if has_unclear_host(address) {
+    expect links.parse(address) fails :unclear_address
   } else {
     expect links.parse(address) succeeds
   }
@@ -108,6 +121,8 @@ test "another resolver reaches the same URL" (base: List<Piece>, link: List<Piec
     expect page.resolve(joined(link)) fails :bad_escape
   } else if lacks_host(theirs) {
     expect page.resolve(joined(link)) fails :no_host
+  } else if has_unclear_host(theirs) {
+    expect page.resolve(joined(link)) fails :unclear_address
   } else {
     expect page.resolve(joined(link)).text() == links.normalize(theirs)
   }
