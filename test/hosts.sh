@@ -30,6 +30,23 @@ status=0
 test "$status" = 2
 echo 'page: the address has no scheme' | diff - errors
 
+# A link that isn't to a page gets no row, and doesn't change the exit status.
+printf '%s\n' mailto:ann@127.0.0.1:8080 a localhost:8080/admin file:///docs/b |
+  ./resolve http://h/d/ >out 2>errors
+printf 'http://h/d/a\ta\n' | diff - out
+printf 'line %s: not a page to fetch\n' 1 3 4 | diff - errors
+
+echo b | ./resolve file:///docs/a >out
+printf 'file:///docs/b\tb\n' | diff - out
+
+status=0
+printf '%s\n' //127.1/ mailto:ann@h | ./resolve http://h/ >out 2>errors || status=$?
+test "$status" = 1
+test ! -s out
+printf '%s\n' \
+  "line 1: the host ends in a number but isn't a plain IPv4 address" \
+  'line 2: not a page to fetch' | diff - errors
+
 # Links of several megabytes take well under a second, unless some step has become quadratic.
 repeat() { yes "$1" | head -n 1000000 | tr -d '\n'; }
 {
