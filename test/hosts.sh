@@ -30,6 +30,31 @@ status=0
 test "$status" = 2
 echo 'page: the address has no scheme' | diff - errors
 
+# On a page of any scheme, a link of any shape gets a row just if its target has a web scheme, or
+# both are files. The other schemes include some that only resemble those.
+web='http https ws wss ftp'
+schemes="$web file mailto localhost data h htt httpx shttp https+x w wsss ftps sftp fil files"
+for page in $schemes; do
+  {
+    for link in '' '#f' '?q' b /b //g/b; do echo "$page $link"; done
+    for scheme in $schemes; do
+      echo "$scheme $scheme://g/b"
+      echo "$scheme $(echo "$scheme" | tr a-z A-Z)://ann@127.0.0.1:8080"
+      case " $web " in *" $scheme "*) ;; *) echo "$scheme $scheme:8080/admin" ;; esac
+    done
+  } >cases
+
+  allowed=$web
+  if [ "$page" = file ]; then allowed="$web file"; fi
+  pattern="^($(echo "$allowed" | tr ' ' '|')) "
+  for rules in '' /dev/null; do
+    cut -d ' ' -f 2 cases | ./resolve "$page://h/d/a" $rules >out 2>errors
+    grep -E "$pattern" cases | cut -d ' ' -f 1 >expected
+    cut -d : -f 1 out | diff expected -
+    grep -Env "$pattern" cases | sed 's/:.*/: not a page to fetch/; s/^/line /' | diff - errors
+  done
+done
+
 # A link that isn't to a page gets no row, and doesn't change the exit status.
 printf '%s\n' mailto:ann@127.0.0.1:8080 a localhost:8080/admin file:///docs/b |
   ./resolve http://h/d/ >out 2>errors
