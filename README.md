@@ -23,6 +23,10 @@ ends in a number if, tidied and without its final dots, its last label is one or
 and zero or more hex digits. A name can still lead to a private address, as `localhost` and full-width
 digits do. So a checker that has to stay off those must also check the address that it connects to.
 
+**Look at the scheme in the parts before you fetch.** The library accepts links of any scheme.
+`mailto:ann@127.0.0.1:8080` and `localhost:8080/admin` have no host in their parts, yet curl takes
+both to that machine.
+
 ## Build it and try it
 
     stet release links.stet --lib c -o out
@@ -34,6 +38,10 @@ For each link, that small caller prints the page to fetch and a short way to wri
 
     http://example.com/docs/b.html	b.html#top
     http://example.com/~ann/a%2Fb	/~ann/a%2Fb
+
+It prints a row only if the target has one of the five schemes, or if both it and the page have the
+scheme `file`. For any other target it says `line N: not a page to fetch` on standard error, and goes
+on, with no effect on its exit status.
 
 If a second argument names a file of rules (see Keys), it prints each link's key as a third column.
 If that file is unreadable or refused, it says so, prints no links, and exits with 2.
@@ -71,7 +79,7 @@ int main(void) {
 | `links_normalize(address)` | The normal form, or a problem | `links_drop_U8List` |
 | `links_Url_resolve(&page, link)` | Where the link leads, or a problem | `links_drop_Url` |
 | `links_Url_text(&url)` | The normal form | `links_drop_U8List` |
-| `links_Url_page(&url)` | The same without the fragment: the page to fetch, and its key if there are no rules | `links_drop_U8List` |
+| `links_Url_page(&url)` | The same without the fragment: the page to fetch if its scheme is one that you fetch, and its key if there are no rules | `links_drop_U8List` |
 | `links_parse_rules(text)` | Rules, or the first bad line in `failed.number` | `links_drop_Rules` |
 | `links_Url_key(&url, &rules)` | The key for a set of visited pages | `links_drop_U8List` |
 | `links_Url_link_to(&page, &target)` | A short link to the target | `links_drop_U8List` |

@@ -1,6 +1,7 @@
 // Takes a page's address as its argument, and the links on that page on standard input, one to a
 // line. For each link it prints the page to fetch, a tab, and a short way to write the link.
 // If a second argument names a file of rules, another tab and the link's key follow.
+// A link that's refused, or that doesn't lead to a page, is reported on standard error instead.
 #define _POSIX_C_SOURCE 200809L
 #include <errno.h>
 #include <stdio.h>
@@ -17,6 +18,21 @@ static void print_and_free(links_U8List text, char end) {
   if (text.size > 0) fwrite(text.data, 1, text.size, stdout);
   putchar(end);
   links_drop_U8List(&text);
+}
+
+static bool has_scheme(const links_Url *url, const char *name) {
+  links_Bytes scheme = links_Url_parts(url).scheme;
+  return scheme.size == strlen(name) && memcmp(scheme.data, name, scheme.size) == 0;
+}
+
+// Under another scheme, a fetcher may guess a host that the parts don't show, as curl does for
+// `localhost:8080/admin`. Only a file may lead to a file.
+static bool is_page_to_fetch(const links_Url *page, const links_Url *target) {
+  static const char *const web_schemes[] = {"http", "https", "ws", "wss", "ftp"};
+  for (size_t i = 0; i < sizeof web_schemes / sizeof *web_schemes; i++) {
+    if (has_scheme(target, web_schemes[i])) return true;
+  }
+  return has_scheme(target, "file") && has_scheme(page, "file");
 }
 
 // Returns the rest of the file, which may be a pipe, or NULL with the reason in errno.
@@ -88,9 +104,13 @@ int main(int argc, char **argv) {
       continue;
     }
 
-    print_and_free(links_Url_page(&target.ok), '\t');
-    print_and_free(links_Url_link_to(&page.ok, &target.ok), has_rules ? '\t' : '\n');
-    if (has_rules) print_and_free(links_Url_key(&target.ok, &rules), '\n');
+    if (is_page_to_fetch(&page.ok, &target.ok)) {
+      print_and_free(links_Url_page(&target.ok), '\t');
+      print_and_free(links_Url_link_to(&page.ok, &target.ok), has_rules ? '\t' : '\n');
+      if (has_rules) print_and_free(links_Url_key(&target.ok, &rules), '\n');
+    } else {
+      fprintf(stderr, "line %zu: not a page to fetch\n", number);
+    }
     links_drop_Url(&target.ok);
   }
 
