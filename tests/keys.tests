@@ -90,6 +90,22 @@ test "only a final star in a dropped name matches any ending" {
   expect key("drop a%2a", "http://h/?a&ab&a*&a%2A") == "http://h/?a&ab&a*"
 }
 
+test "a parameter with a semicolon isn't dropped, and sorts as one" {
+  rules = "drop sid utm_*\nsort"
+  address = "http://h/?" + each("sid=2;page=3", "sid=2;page=4", "utm_id;page=4")
+  expect key(rules, address) == address
+  expect key(rules, "http://h/?z=1&sid=2;page=3&sid=4&a=1") == "http://h/?a=1&sid=2;page=3&z=1"
+  expect key(rules, "http://h/?" + each("sid=2%3Bpage=3", "utm_id=2?page=4")) == "http://h/"
+}
+
+test "only a star alone drops a parameter with a semicolon" {
+  rules = each("drop sid utm_*\nsort\ndrop *", "drop *\nsite h", "site h\ndrop a *")
+  expect key(rules, "http://h/?sid=2;page=3") == "http://h/"
+
+  address = "http://h/?*=1;a&%2A=1;a"
+  expect key(each("drop **", "drop %2A", "site g\ndrop *"), address) == address
+}
+
 test "a dropped name is tidied as a query is" {
   expect key("drop f[]", "http://h/?f%5b%5d=1&f[]=2&f=3") == "http://h/?f=3"
   expect key("drop é*", "http://h/?%c3%a9a&è") == "http://h/?%C3%A8"
