@@ -488,6 +488,10 @@ spec fn ends_in_number(host: [u8]) -> Bool {
       and every byte in label[2..] { digit_of(byte) < 16 })
 }
 
+spec fn Url.has_parameter(self, pair: [u8]) -> Bool {
+  @query is some(query) and query.parts('&').has(pair)
+}
+
 spec fn Parameter.spelled(self) -> [u8] {
   if @value is some(value) { @name + "=" + value } else { @name }
 }
@@ -642,6 +646,19 @@ pub proof fn a_host_with_no_rules_keeps_its_pages(text: [u8], url: Url) {
 
     keys.path_is_left_alone(url.path, site)
   }
+}
+
+// So a site that separates parameters with `;` loses no page to a `drop` that names just one of
+// them.
+pub proof fn a_key_keeps_parameters_with_semicolons(text: [u8], url: Url, pair: List<u8>) {
+  spec lines = rule_text.lines(text)
+
+  require url.has_parameter(pair) and pair.has(';')
+  require if url.meaning().server is some(server) {
+    not rule_text.applies(:drop("*"), server.host, lines)
+  }
+
+  claim if parse_rules(text) returns rules { parse(url.key(rules)).has_parameter(pair) }
 }
 
 pub proof fn with_no_rules_the_key_is_the_page(url: Url) {

@@ -73,7 +73,11 @@ pub spec fn kept_segments(text: [u8], site: Site) -> [[u8]] {
 }
 
 pub spec fn kept_parameters(text: [u8], site: Site) -> [[u8]] {
-  text.parts('&').filter(pair => pair.size > 0 and not site.names_dropped(name_of(pair)))
+  text.parts('&').filter(pair => pair.size > 0 and not is_left_out(pair, site))
+}
+
+spec fn is_left_out(pair: [u8], site: Site) -> Bool {
+  if pair.has(';') { site.names_lone_star() } else { site.names_dropped(name_of(pair)) }
 }
 
 spec fn is_named_before(a: [u8], b: [u8]) -> Bool { name_of(a).less(name_of(b)) }

@@ -199,6 +199,8 @@ pub spec fn Site.names_dropped(self, name: [u8]) -> Bool {
   @everywhere.drops.covers(name) or @own.drops.covers(name)
 }
 
+pub spec fn Site.names_lone_star(self) -> Bool { @everywhere.drops.has("*") or @own.drops.has("*") }
+
 pub spec fn Site.has_no_rules(self) -> Bool {
   not (@is_secure() or @sorts() or @has_drops())
     and every name: List<u8> { not (@names_session(name) or @names_index(name)) }
@@ -272,6 +274,7 @@ pub proof fn a_site_has_the_rules_in_the_text(
   claim site.sorts() == rule_text.applies(:sort, meant, lines)
   claim site.names_session(name) == rule_text.applies(:session(name), meant, lines)
   claim site.names_index(name) == rule_text.applies(:index(name), meant, lines)
+  claim site.names_lone_star() == rule_text.applies(:drop("*"), meant, lines)
   claim site.has_drops()
     == any dropped: List<u8> { rule_text.applies(:drop(dropped), meant, lines) }
   claim site.names_dropped(name) == any dropped: List<u8> {

@@ -29,10 +29,20 @@ type Rule = secure | sort | session(Name) | index(Name) | drop(Name)
 type FewRules = List<Rule> where it.size <= 3  // More for every host would hide a section's own.
 type Section { hosts: List<Host>, rules: List<Rule> }
 
-// A parameter, or a piece of a segment. With no name and no value, it's empty.
+// A piece of a parameter or of a segment. With no name and no value, it's empty.
 type Pair { name: Name?, value: u8? }
+
+// What's between two `&` signs. The other pair follows a `;`.
+type Parameter { first: Pair, other: Pair? }
 type Segment { first: Name?, pieces: List<Pair> }
-type Address { is_https: Bool, host: Host, has_port: Bool, path: List<Segment>, query: List<Pair>? }
+
+type Address {
+  is_https: Bool,
+  host: Host,
+  has_port: Bool,
+  path: List<Segment>,
+  query: List<Parameter>?,
+}
 
 fn Pair.normal_name(self) -> Str { @name?.normal else "" }
 
@@ -42,6 +52,22 @@ fn Pair.ending(self) -> Text {
 
 fn Pair.normal(self) -> Text { @normal_name() + @ending() }
 fn Pair.written(self) -> Text { (@name?.written else "") + @ending() }
+
+fn Parameter.normal_name(self) -> Text {
+  if @first.value is none and @other is some(other) {
+    "{@first.normal_name()};{other.normal_name()}"
+  } else {
+    @first.normal_name()
+  }
+}
+
+fn Parameter.normal(self) -> Text {
+  @first.normal() + (@other.map(other => ";{other.normal()}") else "")
+}
+
+fn Parameter.written(self) -> Text {
+  @first.written() + (@other.map(other => ";{other.written()}") else "")
+}
 
 fn Segment.normal(self) -> Text {
   (@first?.normal else "") + @pieces.map(piece => ";{piece.normal()}").join("")
@@ -71,8 +97,9 @@ fn Rule.line(self) -> Text {
   }
 }
 
-fn Rule.drops(self, pair: Pair) -> Bool {
+fn Rule.drops(self, pair: Parameter) -> Bool {
   :drop(name) = self else return false
+  if pair.other is not none { return name is :star }
   match name {
     :star => true
     :a_star => pair.normal_name().starts_with("a")
@@ -106,12 +133,12 @@ fn model_path(segments: [Segment], rules: [Rule]) -> Text {
   path
 }
 
-fn model_query(pairs: [Pair], rules: [Rule]) -> Text {
+fn model_query(pairs: [Parameter], rules: [Rule]) -> Text {
   if not rules.any(rule => rule is :sort | :drop(_)) {
     return "?" + pairs.map(pair => pair.normal()).join("&")
   }
 
-  var kept = List<Pair>()
+  var kept = List<Parameter>()
   for pair in pairs {
     if pair.normal().is_empty() or rules.any(rule => rule.drops(pair)) { continue }
     later = kept.find_where(other => rules.has(:sort) and other.normal_name() > pair.normal_name())
