@@ -18,6 +18,7 @@
     another key.
 13. Under those five schemes, a host that ends in a number is an IPv4 address in the parts, or is
     refused.
+14. Unless `drop *` applies, a key keeps every parameter that holds an unescaped `;`.
 
 ## Other rules
 - A link that isn't strictly RFC 3986 is repaired if it has only one reading, such as `my file.html`.

@@ -119,13 +119,16 @@ A key starts as the normal form without its fragment. Under http and https, the 
 | `secure` | Turns http into https, unless the normal form has a port. |
 | `session NAME...` | Removes `;NAME` and `;NAME=value` from each segment, unless that would leave it as `.` or `..`. |
 | `index NAME...` | Then removes a last segment that's a NAME. The slash before it stays. |
-| `drop NAME...` | Removes the parameters with such a name. Here alone, a final `*` matches any ending. |
+| `drop NAME...` | Removes the parameters with such a name. Here alone, a final `*` matches any ending. One that holds an unescaped `;` is removed only by the name `*` alone. |
 | `sort` | Orders the parameters by the bytes of their names. Those with equal names keep their order. |
 
 Rules add up, and those before the first section apply to every host. Where any `drop` or `sort`
 applies, empty parameters go too, and so does a `?` with nothing after it. Hosts and names are tidied
 as in an http link, so `%73id` matches `sid`, `example.com.` is `example.com`, and case matters in
 names but not in hosts.
+
+Only `&` ends a parameter, but some sites also use `;`. So `drop sid` keeps all of `sid=2;page=3`,
+which sorts as one parameter named `sid`. Such a page isn't lost, but may be visited twice.
 
 A line ends in LF or CRLF, and spaces and tabs separate its words. A blank line is ignored, as is one
 whose first word begins with `#`. The whole text is refused, with the number of its first bad line,
@@ -199,6 +202,7 @@ links.stet, with the end of src/keys.stet, says what the rules do to a URL.
 - A key is a normal form, and is its own key under the same rules.
 - Two http or https URLs share a key just when they differ only in their fragments and in ways that
   the rules allow. So they need the same user and port, and the same host or two of one section.
+- Unless `drop *` applies to its host, a URL's key keeps every parameter that holds an unescaped `;`.
 - A URL with another scheme shares a key only with those that have its `page`.
 - If no section lists a URL's host, and there's no rule before the first section, its key is its
   `page`. So under an empty text, every key is the `page`.

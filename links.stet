@@ -659,6 +659,15 @@ pub proof fn a_key_keeps_parameters_with_semicolons(text: [u8], url: Url, pair: 
   }
 
   claim if parse_rules(text) returns rules { parse(url.key(rules)).has_parameter(pair) }
+
+  if parse_rules(text) returns rules and url.under(rules) returns key {
+    if url.authority is some(server) {
+      site_rules.a_site_has_the_rules_in_the_text(rules, lines, server.host, [])
+      prove keys.kept_parameters(url.query else [], rules.site(server.host)).has(pair)
+    }
+
+    prove key.has_parameter(pair)
+  }
 }
 
 pub proof fn with_no_rules_the_key_is_the_page(url: Url) {

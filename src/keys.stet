@@ -36,7 +36,7 @@ pub fn query(text: [u8], site: Site) -> List<u8>? {
 
   if not site.has_drops() and not site.sorts() { return text }
 
-  var kept = text.split('&').filter(pair => not pair.is_empty() and not site.drops(name(pair)))
+  var kept = text.split('&').filter(pair => not pair.is_empty() and not is_dropped(pair, site))
   prove kept == kept_parameters(text, site)
   if site.sorts() {
     kept.sort_by(pair => name(pair))
@@ -45,6 +45,11 @@ pub fn query(text: [u8], site: Site) -> List<u8>? {
 
   proof parameters_read_back(text, site, kept)
   if kept.is_empty() { none } else { kept.join("&") }
+}
+
+// Some sites also separate parameters with `;`, and there the others in the pair would go too.
+fn is_dropped(pair: [u8], site: Site) -> Bool {
+  if pair.has(';') { site.drops_everything() } else { site.drops(name(pair)) }
 }
 
 fn name(pair: [u8]) -> [u8] { pair.cut('=').0 }

@@ -43,6 +43,9 @@ pub fn Patterns.matches(self, name: [u8]) -> Bool {
   @whole.has(name) or @prefix_sizes.any(size => size <= name.size and @prefixes.has(name[..size]))
 }
 
+// Returns whether one of the patterns is `*` alone.
+pub fn Patterns.matches_everything(self) -> Bool { @prefixes.has("".bytes) }
+
 pub spec fn Patterns.covers(self, name: [u8]) -> Bool {
   @whole.has(name) or any prefix in @prefixes { name.starts_with(prefix) }
 }

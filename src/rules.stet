@@ -183,6 +183,12 @@ pub fn Site.drops(self, name: [u8]) -> Bool {
   @everywhere.drops.matches(name) or @own.drops.matches(name)
 }
 
+pub fn Site.drops_everything(self) -> Bool {
+  claim result == @names_lone_star()
+
+  @everywhere.drops.matches_everything() or @own.drops.matches_everything()
+}
+
 pub fn Site.sorts(self) -> Bool { @everywhere.sorts or @own.sorts }
 
 // The rest of this file is only for the proofs.
