@@ -49,6 +49,10 @@ test "an escaped delimiter stays distinct from the delimiter, in every component
   }
 }
 
+test "an address may have a star or a comma where a rule may not" {
+  expect normal("http://*.example.com/a,b?c,d") == "http://*.example.com/a,b?c,d"
+}
+
 test "bytes that aren't UTF-8 are escaped" {
   expect normal(concat(["http://h/caf", [0xe9]])) == "http://h/caf%E9"
 }

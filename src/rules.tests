@@ -71,3 +71,36 @@ test "a name is refused if its part of a link would refuse it" {
   expect bad_line("drop {each("50%", "%4*", "%*", "a\x00*", "a\x7f")}") == 1
   expect bad_line("drop a\\b * ** é*") is none
 }
+
+test "a slip that would change a rule's meaning is refused" {
+  text = each(
+    "drop utm_*, fbclid",
+    "index a.html,b.html",
+    "session a,",
+    "site example.com, www.example.com",
+    "site *.example.com",
+    "site [v1.a,b]",
+    "site [v1.*]",
+    "site example.com secure",
+    "site sort",
+    "drop a\u{a0}",
+    "# rules\rdrop a\r",
+  )
+
+  expect bad_line(text) == 1
+}
+
+test "what only resembles a slip is accepted" {
+  text = each(
+    "drop a sort",
+    "session session",
+    "drop a%2Cb",
+    "site secure.example.com Secure",
+    "site sort. %64rop a%2Cb %2A a%C2%A0",
+    "drop à ¡",
+    "# a, b *\r\n",
+    "# a\u{a0}b",
+  )
+
+  expect bad_line(text) is none
+}
