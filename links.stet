@@ -670,6 +670,13 @@ pub proof fn a_key_keeps_parameters_with_semicolons(text: [u8], url: Url, pair: 
   }
 }
 
+// So no rule that an editor shows on a line of its own is read as part of a comment.
+pub proof fn rules_with_a_lone_cr_are_refused(text: [u8], at: Size) {
+  require text.get(at) == '\r' and text.get(at + 1) != '\n'
+
+  claim parse_rules(text) fails _
+}
+
 pub proof fn with_no_rules_the_key_is_the_page(url: Url) {
   claim url.key(parse_rules("")) == url.page()
 

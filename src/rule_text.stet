@@ -4,15 +4,16 @@
 import ./escapes { Component, is_tidy }
 import ./rfc
 
-// A blank line has an empty keyword.
-pub spec data Line { keyword: [u8], words: [[u8]] }
+// A blank line has an empty keyword. A lone CR is one with no LF after it.
+pub spec data Line { keyword: [u8], words: [[u8]], has_lone_cr: Bool = false }
 
 pub spec fn lines(text: [u8]) -> [Line] { text.line_list().map(written => line(written)) }
 
 pub spec fn line(written: [u8]) -> Line {
   words = written.split_where(byte => byte is ' ' | '\t').filter(word => word.size > 0)
-  if words.size == 0 { return Line { keyword: [], words: [] } }
-  Line { keyword: words[0], words: words[1..] }
+  has_lone_cr = written.has('\r')
+  if words.size == 0 { return Line { keyword: [], words: [], has_lone_cr } }
+  Line { keyword: words[0], words: words[1..], has_lone_cr }
 }
 
 // Which lines are bad.
@@ -26,6 +27,7 @@ pub spec fn first_bad(all: [Line]) -> Int? {
 }
 
 pub spec fn is_good(next: Line, earlier: [Line]) -> Bool {
+  if next.has_lone_cr { return false }
   if next.keyword.size == 0 or next.keyword.starts_with("#") { return true }
   if next.keyword == "site" { are_new_hosts(next.words, earlier) } else { is_rule(next) }
 }
@@ -45,8 +47,12 @@ pub spec fn are_names(words: [[u8]], component: Component) -> Bool {
 
 pub spec fn is_name(word: [u8], component: Component) -> Bool {
   rfc.is_readable(word, component)
+    and not has_false_separator(word)
     and every byte in word { byte is not '/' | '?' | '#' | '&' | '=' | ';' }
 }
+
+// A comma or a no-break space.
+spec fn has_false_separator(word: [u8]) -> Bool { word.has(',') or word.contains([0xc2, 0xa0]) }
 
 pub spec fn are_new_hosts(words: [[u8]], earlier: [Line]) -> Bool {
   words.size > 0 and every at in 0..words.size {
@@ -57,6 +63,8 @@ pub spec fn are_new_hosts(words: [[u8]], earlier: [Line]) -> Bool {
 }
 
 pub spec fn is_host(word: [u8]) -> Bool {
+  if word is "site" | "secure" | "session" | "index" | "drop" | "sort" { return false }
+  if word.has('*') or has_false_separator(word) { return false }
   host = rfc.web_host(word)
   rfc.is_readable_host(word) and not rfc.is_empty_host(host) and not rfc.is_unclear_host(host)
 }

@@ -104,3 +104,30 @@ test "what only resembles a slip is accepted" {
 
   expect bad_line(text) is none
 }
+
+test "a slip is refused wherever it is in a host or a name, and is accepted if it's escaped" {
+  (keyword, slips) =
+    each(("site", ",*\u{a0}"), ("session", ",\u{a0}"), ("index", ",\u{a0}"), ("drop", ",\u{a0}"))
+
+  words = "ab  cd ef"
+  at = each(0..=words.size)
+  (start, end) = ("sort\r\n{keyword} {words[..at]}", "{words[at..]}\nsecure")
+  for slip in slips.chars {
+    expect bad_line("{start}{slip}{end}") == 2
+    escaped = "{slip}".bytes.map(byte => "%{byte.hex(2)}").join("")
+    expect bad_line(start + escaped + end) is none
+  }
+}
+
+test "a rule that has run on from a site line is refused, though a name may be a keyword" {
+  rule = each("site g", "secure", "session s", "index i", "drop d", "sort")
+  expect bad_line("site {each("", "h ")}{rule}") == 1
+  expect bad_line("{each("session", "index", "drop")} {rule}") is none
+}
+
+test "a CR is refused wherever it is, unless an LF follows it" {
+  text = "# why\n\n site h \n\t# why not\ndrop a\n#"
+  at = each(0..=text.size)
+  number = text[..at].count("\n") + 1
+  expect bad_line("{text[..at]}\r{text[at..]}") == if text.get(at) == '\n' { none } else { number }
+}
