@@ -57,10 +57,10 @@
 - A written link that needs a path is the whole normal form if the page and the target have no host,
   and either path doesn't begin with a slash. So from `s:a/b`, it's `s:a/c` and not `c`.
 - A written link to another host is the normal form from `//` on, so it keeps the last slash of `//h/`.
-- In a text of rules, a form feed or a CR with no LF after it makes its line bad, and so does a byte
-  order mark before the first word. A comment may hold any bytes.
-- In a rule, a `*` is an ordinary character unless it ends a name after `drop`. So `site *.example.com`
-  lists no subdomain, and `drop a%2A` drops only the name `a%2A`.
+- In a text of rules, a form feed makes its line bad, and so does a byte order mark before the first
+  word. A comment may hold any bytes but a CR with no LF after it.
+- In a name in a rule, a `*` is an ordinary character unless it ends a name after `drop`. So
+  `index a*` matches only the segment `a*`, and `drop a%2A` drops only the name `a%2A`.
 - A name in a rule may hold an escaped delimiter, so `drop a%3Db` is accepted. A backslash is accepted
   after `drop`, as a query accepts it, and refused after `session` or `index`.
 - `index .` and `index ..` are accepted, and match nothing, since a normal form has no dot segments.

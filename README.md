@@ -136,7 +136,10 @@ if a line has:
 
 - an unknown first word, no hosts or names where they're needed, or anything after `secure` or `sort`;
 - a host that an http link couldn't have, that has a user, port or path, or that's already named;
-- a name that holds any of `/ ? # & = ;`, or that its part of a link would refuse.
+- a name that holds any of `/ ? # & = ;`, or that its part of a link would refuse;
+- an unescaped comma or no-break space in a host or a name, or an unescaped `*` in a host;
+- a host written exactly as `site`, `secure`, `session`, `index`, `drop` or `sort`;
+- a CR with no LF after it, even in a comment.
 
 ## What's proved
 

@@ -675,6 +675,8 @@ pub proof fn rules_with_a_lone_cr_are_refused(text: [u8], at: Size) {
   require text.get(at) == '\r' and text.get(at + 1) != '\n'
 
   claim parse_rules(text) fails _
+
+  site_rules.a_lone_cr_makes_a_bad_line(text, at)
 }
 
 pub proof fn with_no_rules_the_key_is_the_page(url: Url) {

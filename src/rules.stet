@@ -68,6 +68,9 @@ fn Rules.add(edit self, line: [u8], earlier: ProofOnly<List<Line>>) -> Bool {
     follows_one_more(old self, self, earlier, rule_text.line(line))
   }
 
+  // The line has lost its CRLF. After any other CR, a comment would hide what looks like a rule.
+  if line.has('\r') { return false }
+
   words = line.split_where(byte => byte is ' ' | '\t').filter(word => not word.is_empty())
   if words.is_empty() or words[0].starts_with("#") { return true }
   if words[0] == "site" { return @add_section(words[1..], earlier) }
@@ -103,12 +106,16 @@ fn Rules.add_section(edit self, words: [[u8]], earlier: ProofOnly<List<Line>>) -
   not words.is_empty()
 }
 
-// Reads a host as an http link would, or returns none if such a link couldn't have it.
+// Reads a host as an http link would, or returns none if such a link couldn't have it, or if it's
+// more likely a slip than a host.
 fn parse_site_host(word: [u8]) -> List<u8>? {
   claim (result is not none) == rule_text.is_host(word)
   claim if result is some(host) {
     authority.is_normal_web_host(host) and rfc.host(host) == rfc.web_host(word)
   }
+
+  if word is "site" | "secure" | "session" | "index" | "drop" | "sort" { return none }
+  if word.has('*') or has_false_separator(word) { return none }
 
   var host = authority.parse_host(word) catch _ { return none }
   authority.remove_final_dots(edit host)
@@ -151,6 +158,7 @@ fn parse_names(words: [[u8]], component: Component) -> List<List<u8>>? {
   var names = List<List<u8>>()
   for word in words {
     if word.any(byte => byte is '/' | '?' | '#' | '&' | '=' | ';') { return none }
+    if has_false_separator(word) { return none }
     name = escapes.tidy(word, component) catch _ { return none }
     proof name_has_one_spelling(word, name, component)
     names.push(name)
@@ -158,6 +166,9 @@ fn parse_names(words: [[u8]], component: Component) -> List<List<u8>>? {
 
   names
 }
+
+// A comma or a no-break space looks as if it ends a word, but would be part of it.
+fn has_false_separator(word: [u8]) -> Bool { word.has(',') or word.contains("\u{a0}") }
 
 // Returns the rules for a host that's in normal form.
 pub fn Rules.site(self, host: [u8]) -> Site {

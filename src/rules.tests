@@ -4,7 +4,7 @@ fn bad_line(text: [u8]) -> Int? {
 }
 
 test "blank lines and comments are ignored" {
-  expect bad_line(each("", "\n", " \t\r\n\n", "#", " \t#bogus = \x01\rsort a", "# é\n")) is none
+  expect bad_line(each("", "\n", " \t\r\n\n", "#", " \t#bogus = \x01sort a", "# é\n")) is none
 }
 
 test "a rule needs a known first word, and just the words that it takes" {

@@ -19,7 +19,7 @@ test "a listed host becomes its section's first, and the user and port stay" {
 
 test "a section applies only to a whole host" {
   address = "http://{each("x.b", "b.x", ".b", "bb", "b@x")}/"
-  expect key("site a b *.b\nsecure", address) == address
+  expect key("site a b %2A.b\nsecure", address) == address
 }
 
 test "a final dot on a URL's host never makes another key" {

@@ -54,6 +54,40 @@ proof fn first_bad_stays(lines: [Line], count: Int) {
   if count < lines.size { first_bad_stays(lines[..lines.size - 1], count) }
 }
 
+pub proof fn a_lone_cr_makes_a_bad_line(text: [u8], at: Int) {
+  require text.get(at) == '\r' and text.get(at + 1) != '\n'
+
+  claim rule_text.first_bad(rule_text.lines(text)) is not none
+
+  lone_cr_stays_in_its_line(text, at)
+  prove any line in rule_text.lines(text) { line.has_lone_cr }
+  good_lines_have_no_cr(rule_text.lines(text))
+}
+
+proof fn lone_cr_stays_in_its_line(text: [u8], at: Int) {
+  require text.get(at) == '\r' and text.get(at + 1) != '\n'
+  decreases text.size
+
+  claim any line in text.line_list() { line.has('\r') }
+
+  end = text.find_or_end('\n')
+  if end < at {
+    lone_cr_stays_in_its_line(text[end + 1..], at - end - 1)
+  } else {
+    prove text.line_list()[0][at] == '\r'
+  }
+}
+
+proof fn good_lines_have_no_cr(lines: [Line]) {
+  decreases lines.size
+
+  claim if rule_text.first_bad(lines) is none {
+    every line in lines { not line.has_lone_cr }
+  }
+
+  if lines.size > 0 { good_lines_have_no_cr(lines[..lines.size - 1]) }
+}
+
 proof fn one_more_host(words: [[u8]], at: Int, earlier: [Line]) {
   require 0 <= at < words.size, at == 0 or rule_text.are_new_hosts(words[..at], earlier)
 
