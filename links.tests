@@ -160,6 +160,10 @@ test "on any kind of page, a link with no path keeps the query unless it has its
   expect resolved("{page}?subject=hi#old", "?q#f") == "{page}?q#f"
 }
 
+test "a byte order mark is part of a link" {
+  expect resolved("http://h/d/", "\u{feff}a") == "http://h/d/%EF%BB%BFa"
+}
+
 test "a backslash is escaped from the query on" {
   expect resolved("http://h/", `a#b\c`) == "http://h/a#b%5Cc"
   expect resolved("http://h/", `a?b\c`) == "http://h/a?b%5Cc"

@@ -131,3 +131,12 @@ test "a CR is refused wherever it is, unless an LF follows it" {
   number = text[..at].count("\n") + 1
   expect bad_line("{text[..at]}\r{text[at..]}") == if text.get(at) == '\n' { none } else { number }
 }
+
+const mark = "\u{feff}"
+
+test "one byte order mark is ignored, and only at the very start" {
+  expect bad_line(mark + each("", "secure", "# rules\ndrop a")) is none
+  expect bad_line("{each(mark, " ")}{mark}sort") == 1
+  expect bad_line("sort\n{mark}sort") == 2
+  expect bad_line(concat([[0xef, 0xbb], "sort"])) == 1
+}

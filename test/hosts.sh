@@ -72,6 +72,13 @@ printf '%s\n' \
   "line 1: the host ends in a number but isn't a plain IPv4 address" \
   'line 2: not a page to fetch' | diff - errors
 
+# A byte order mark is ignored only at the very start of the input.
+mark=$(printf '\357\273\277')
+printf '%s\n' "${mark}a" "${mark}a" | ./resolve http://h/d/ >out
+printf 'http://h/d/%s\t%s\n' a a %EF%BB%BFa %EF%BB%BFa | diff - out
+echo "$mark${mark}a" | ./resolve http://h/d/ >out
+printf 'http://h/d/%s\t%s\n' %EF%BB%BFa %EF%BB%BFa | diff - out
+
 # Links of several megabytes take well under a second, unless some step has become quadratic.
 repeat() { yes "$1" | head -n 1000000 | tr -d '\n'; }
 {

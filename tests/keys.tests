@@ -11,6 +11,11 @@ test "with no rules, the key is the page" {
   expect key("", "HTTP://H:80?") == "http://h/?"
 }
 
+test "a byte order mark before the rules changes no key" {
+  expect key("\u{feff}# rules\ndrop a", "http://h/?a=1&b=2") == "http://h/?b=2"
+  expect key("\u{feff}", "http://h/index.html?b&&a#x") == "http://h/index.html?b&&a"
+}
+
 test "a listed host becomes its section's first, and the user and port stay" {
   rules = "site A %62 é\nsite [0::1] c"
   expect key(rules, "http://{each("a", "B", "%C3%a9")}/") == "http://a/"
