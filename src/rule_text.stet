@@ -7,7 +7,14 @@ import ./rfc
 // A blank line has an empty keyword. A lone CR is one with no LF after it.
 pub spec data Line { keyword: [u8], words: [[u8]], has_lone_cr: Bool = false }
 
-pub spec fn lines(text: [u8]) -> [Line] { text.line_list().map(written => line(written)) }
+pub spec fn lines(text: [u8]) -> [Line] {
+  after_mark(text).line_list().map(written => line(written))
+}
+
+// One byte order mark at the very start is no part of a line.
+pub spec fn after_mark(text: [u8]) -> [u8] {
+  if text.starts_with([0xef, 0xbb, 0xbf]) { text[3..] } else { text }
+}
 
 pub spec fn line(written: [u8]) -> Line {
   words = written.split_where(byte => byte is ' ' | '\t').filter(word => word.size > 0)

@@ -72,8 +72,17 @@ printf '%s\n' \
   "line 1: the host ends in a number but isn't a plain IPv4 address" \
   'line 2: not a page to fetch' | diff - errors
 
-# A byte order mark is ignored only at the very start of the input.
+# Whatever the input begins with, a byte order mark before it changes no row, message or status.
 mark=$(printf '\357\273\277')
+answer() { printf '%s%b' "$1" "$2" | ./resolve http://h/d/ 2>&1 || echo "status $?"; }
+for link in '' a ' a' https://g/a //g /a ../a '?q' '#f' mailto:ann@h 100% //127.1 '\0357\0273'; do
+  for rest in '' '\n' '\r\nb\n'; do
+    answer '' "$link$rest" >expected
+    answer "$mark" "$link$rest" | diff expected -
+  done
+done
+
+# Only one mark is ignored, and only at the very start.
 printf '%s\n' "${mark}a" "${mark}a" | ./resolve http://h/d/ >out
 printf 'http://h/d/%s\t%s\n' a a %EF%BB%BFa %EF%BB%BFa | diff - out
 echo "$mark${mark}a" | ./resolve http://h/d/ >out

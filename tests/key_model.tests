@@ -164,7 +164,7 @@ test "a key is the model's, is a normal form, and is its own key" (
     written.push(Section { ..section, hosts })
   }
 
-  parsed = links.parse_rules(text)
+  parsed = links.parse_rules(each("", "\u{feff}") + text)
   for address in addresses {
     var rules: List<Rule> = copy everywhere, host = address.host
     for section in written {
