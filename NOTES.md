@@ -26,7 +26,8 @@
 - In a fragment, a `%` that isn't followed by two hex digits stands for itself, and is written `%25`.
   Each is judged by the two bytes after it as they were given, so `#%4%31` becomes `#%2541`.
   Anywhere else, such a stray `%` is refused.
-- Whitespace around a link is ignored. A control character inside it is refused.
+- Spaces, tabs, LFs, form feeds and CRs around a link are ignored, but a no-break space or a byte order
+  mark is part of it. A control character inside it is refused.
 - Outside the host, a byte that RFC 3986 doesn't allow there is escaped: a space, ``" < > [ ] ^ ` { | }``,
   a second `#`, or anything beyond ASCII. But a backslash before the query is refused, and so is a
   second `@` in the authority, which is reported as a bad character.
@@ -57,8 +58,10 @@
 - A written link that needs a path is the whole normal form if the page and the target have no host,
   and either path doesn't begin with a slash. So from `s:a/b`, it's `s:a/c` and not `c`.
 - A written link to another host is the normal form from `//` on, so it keeps the last slash of `//h/`.
-- In a text of rules, a form feed makes its line bad, and so does a byte order mark before the first
-  word. A comment may hold any bytes but a CR with no LF after it.
+- In a text of rules, a form feed makes its line bad, and so does a byte order mark before a line's
+  first word, except at the very start of the text. A comment may hold any bytes but a CR with no LF
+  after it.
+- If the small caller's input is just a byte order mark, it has no lines, so no row is printed.
 - In a name in a rule, a `*` is an ordinary character unless it ends a name after `drop`. So
   `index a*` matches only the segment `a*`, and `drop a%2A` drops only the name `a%2A`.
 - A name in a rule may hold an escaped delimiter, so `drop a%3Db` is accepted. A backslash is accepted

@@ -41,7 +41,7 @@ For each link, that small caller prints the page to fetch and a short way to wri
 
 It prints a row only if the target has one of the five schemes, or if both it and the page have the
 scheme `file`. For any other target it says `line N: not a page to fetch` on standard error, and goes
-on, with no effect on its exit status.
+on, with no effect on its exit status. It ignores one byte order mark at the very start of its input.
 
 If a second argument names a file of rules (see Keys), it prints each link's key as a third column.
 If that file is unreadable or refused, it says so, prints no links, and exits with 2.
@@ -131,8 +131,8 @@ Only `&` ends a parameter, but some sites also use `;`. So `drop sid` keeps all 
 which sorts as one parameter named `sid`. Such a page isn't lost, but may be visited twice.
 
 A line ends in LF or CRLF, and spaces and tabs separate its words. A blank line is ignored, as is one
-whose first word begins with `#`. The whole text is refused, with the number of its first bad line,
-if a line has:
+whose first word begins with `#`, and one byte order mark at the very start of the text. The whole text
+is refused, with the number of its first bad line, if a line has:
 
 - an unknown first word, no hosts or names where they're needed, or anything after `secure` or `sort`;
 - a host that an http link couldn't have, that has a user, port or path, or that's already named;

@@ -48,7 +48,7 @@ pub fn parse(text: [u8]) -> Rules fails BadLine {
   claim if succeeds { result.follows(lines) }
 
   var rules = Rules {}
-  for at, line in text.lines() {
+  for at, line in without_byte_order_mark(text).lines() {
     invariant rule_text.first_bad(lines[..at]) is none
     invariant rules.follows(lines[..at])  // Each host has just the rules that have been read.
 
@@ -57,6 +57,12 @@ pub fn parse(text: [u8]) -> Rules fails BadLine {
   }
 
   rules
+}
+
+fn without_byte_order_mark(text: [u8]) -> [u8] {
+  claim result == rule_text.after_mark(text)
+
+  text.strip_prefix("\u{feff}") else text
 }
 
 // Adds one line's rule, or returns false if the line is bad.

@@ -15,7 +15,6 @@ test "a rule needs a known first word, and just the words that it takes" {
 test "only spaces and tabs end a word, and only LF and CRLF end a line" {
   expect bad_line(" \tsite \t a\tb \r\n\tsecure\t\nsecure") is none
   expect bad_line(each("secure\r", "secure\r\r\n", "secure\rsecure", "\r", "site\x0ca")) == 1
-  expect bad_line(concat([[0xef, 0xbb, 0xbf], "secure"])) == 1
 }
 
 test "a host has to be one that a link could have, with nothing else" {

@@ -35,6 +35,11 @@ static bool is_page_to_fetch(const links_Url *page, const links_Url *target) {
   return has_scheme(target, "file") && has_scheme(page, "file");
 }
 
+static links_Bytes after_byte_order_mark(links_Bytes text) {
+  if (text.size < 3 || memcmp(text.data, "\xef\xbb\xbf", 3) != 0) return text;
+  return (links_Bytes){text.data + 3, text.size - 3};
+}
+
 // Returns the rest of the file, which may be a pipe, or NULL with the reason in errno.
 static uint8_t *read_all(FILE *file, size_t *size) {
   uint8_t *text = NULL;
@@ -95,7 +100,11 @@ int main(int argc, char **argv) {
   ssize_t size;
   for (size_t number = 1; (size = getline(&line, &capacity, stdin)) >= 0; number++) {
     // The library ignores whitespace around a link, so the newline can stay.
-    links_UrlOrProblem target = links_Url_resolve(&page.ok, (links_Bytes){(const uint8_t *)line, (size_t)size});
+    links_Bytes link = {(const uint8_t *)line, (size_t)size};
+    if (number == 1) link = after_byte_order_mark(link);
+    if (link.size == 0) continue;  // The input was just the mark, so it has no lines.
+
+    links_UrlOrProblem target = links_Url_resolve(&page.ok, link);
     if (target.kind == links_UrlOrProblem_failed) {
       char where[32];
       snprintf(where, sizeof where, "line %zu", number);

@@ -59,7 +59,8 @@ pub proof fn a_lone_cr_makes_a_bad_line(text: [u8], at: Int) {
 
   claim rule_text.first_bad(rule_text.lines(text)) is not none
 
-  lone_cr_stays_in_its_line(text, at)
+  rest = rule_text.after_mark(text)
+  lone_cr_stays_in_its_line(rest, at - (text.size - rest.size))
   prove any line in rule_text.lines(text) { line.has_lone_cr }
   good_lines_have_no_cr(rule_text.lines(text))
 }
