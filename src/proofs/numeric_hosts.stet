@@ -32,7 +32,6 @@ proof fn last_label_keeps_meaning(name: [u8]) {
   claim escapes.is_tidy(name[start..], :host)
   claim rfc.last_label(rfc.meaning(name, :host)) == rfc.meaning(name[start..], :host)
 
-  prove name == name[..start] + name[start..]
   escapes.tidy_texts_join(name[..start], name[start..], :host)
   escapes.final_dot(name[..start])
   hides_no_dot(name[start..])

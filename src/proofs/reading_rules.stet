@@ -61,7 +61,6 @@ pub proof fn a_lone_cr_makes_a_bad_line(text: [u8], at: Int) {
 
   rest = rule_text.after_mark(text)
   lone_cr_stays_in_its_line(rest, at - (text.size - rest.size))
-  prove any line in rule_text.lines(text) { line.has_lone_cr }
   good_lines_have_no_cr(rule_text.lines(text))
 }
 
@@ -72,11 +71,7 @@ proof fn lone_cr_stays_in_its_line(text: [u8], at: Int) {
   claim any line in text.line_list() { line.has('\r') }
 
   end = text.find_or_end('\n')
-  if end < at {
-    lone_cr_stays_in_its_line(text[end + 1..], at - end - 1)
-  } else {
-    prove text.line_list()[0][at] == '\r'
-  }
+  if end < at { lone_cr_stays_in_its_line(text[end + 1..], at - end - 1) }
 }
 
 proof fn good_lines_have_no_cr(lines: [Line]) {
