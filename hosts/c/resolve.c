@@ -20,19 +20,19 @@ static void print_and_free(links_U8List text, char end) {
   links_drop_U8List(&text);
 }
 
-static bool has_scheme(const links_Url *url, const char *name) {
-  links_Bytes scheme = links_Url_parts(url).scheme;
-  return scheme.size == strlen(name) && memcmp(scheme.data, name, scheme.size) == 0;
+static bool equals(links_Bytes text, const char *other) {
+  return text.size == strlen(other) && memcmp(text.data, other, text.size) == 0;
 }
 
 // Under another scheme, a fetcher may guess a host that the parts don't show, as curl does for
 // `localhost:8080/admin`. Only a file may lead to a file.
 static bool is_page_to_fetch(const links_Url *page, const links_Url *target) {
   static const char *const web_schemes[] = {"http", "https", "ws", "wss", "ftp"};
+  links_Bytes scheme = links_Url_parts(target).scheme;
   for (size_t i = 0; i < sizeof web_schemes / sizeof *web_schemes; i++) {
-    if (has_scheme(target, web_schemes[i])) return true;
+    if (equals(scheme, web_schemes[i])) return true;
   }
-  return has_scheme(target, "file") && has_scheme(page, "file");
+  return equals(scheme, "file") && equals(links_Url_parts(page).scheme, "file");
 }
 
 static links_Bytes after_byte_order_mark(links_Bytes text) {
@@ -99,11 +99,11 @@ int main(int argc, char **argv) {
   size_t capacity = 0;
   ssize_t size;
   for (size_t number = 1; (size = getline(&line, &capacity, stdin)) >= 0; number++) {
-    // The library ignores whitespace around a link, so the newline can stay.
     links_Bytes link = {(const uint8_t *)line, (size_t)size};
     if (number == 1) link = after_byte_order_mark(link);
     if (link.size == 0) continue;  // The input was just the mark, so it has no lines.
 
+    // The library ignores whitespace around a link, so the newline can stay.
     links_UrlOrProblem target = links_Url_resolve(&page.ok, link);
     if (target.kind == links_UrlOrProblem_failed) {
       char where[32];
