@@ -111,6 +111,17 @@ repeat() { yes "$1" | head -n 1000000 | tr -d '\n'; }
 timeout 30 ./resolve http://h/ <long >out
 cmp expected out
 
+# So do hosts of that size that end in a number.
+{
+  printf //; repeat 1234; echo
+  printf //0x; repeat F%66; echo
+  printf //; repeat 127.; echo
+} >long
+status=0
+timeout 30 ./resolve http://h/ <long >out 2>errors || status=$?
+test "$status" = 1
+printf "line %s: the host ends in a number but isn't a plain IPv4 address\n" 1 2 3 | diff - errors
+
 # With a file of rules, each link's key is a third column.
 cat >shop.rules <<'END'
 # every site
