@@ -62,8 +62,8 @@
   first word, except at the very start of the text. A comment may hold any bytes but a CR with no LF
   after it.
 - If the small caller's input is just a byte order mark, it has no lines, so no row is printed.
-- In a name in a rule, a `*` is an ordinary character unless it ends a name after `drop`. So
-  `index a*` matches only the segment `a*`, and `drop a%2A` drops only the name `a%2A`.
+- A `*` in a rule's name is an ordinary character, unless it ends one after `drop`. So `index a*`
+  matches only the segment `a*`, and `drop a%2A` drops only the name `a%2A`.
 - A name in a rule may hold an escaped delimiter, so `drop a%3Db` is accepted. A backslash is accepted
   after `drop`, as a query accepts it, and refused after `session` or `index`.
 - `index .` and `index ..` are accepted, and match nothing, since a normal form has no dot segments.

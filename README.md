@@ -119,7 +119,7 @@ A key starts as the normal form without its fragment. Under http and https, the 
 | `secure` | Turns http into https, unless the normal form has a port. |
 | `session NAME...` | Removes `;NAME` and `;NAME=value` from each segment, unless that would leave it as `.` or `..`. |
 | `index NAME...` | Then removes a last segment that's a NAME. The slash before it stays. |
-| `drop NAME...` | Removes the parameters with such a name. Here alone, a final `*` matches any ending. One that holds an unescaped `;` is removed only by the name `*` alone. |
+| `drop NAME...` | Removes the parameters with such a name. Here alone, a final `*` matches any ending. A parameter that holds an unescaped `;` is removed only by the name `*` alone. |
 | `sort` | Orders the parameters by the bytes of their names. Those with equal names keep their order. |
 
 Rules add up, and those before the first section apply to every host. Where any `drop` or `sort`
@@ -201,6 +201,7 @@ src/rule_text.stet says what a text of rules means and which lines are bad. `is_
 links.stet, with the end of src/keys.stet, says what the rules do to a URL.
 
 - A text of rules is refused just when it has a bad line, and with the number of the first.
+- A text with a CR that no LF follows is always refused.
 - A key is made with just the rules that the text gives the URL's host, as the table in Keys says.
 - A key is a normal form, and is its own key under the same rules.
 - Two http or https URLs share a key just when they differ only in their fragments and in ways that

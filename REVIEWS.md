@@ -1,5 +1,8 @@
 # Reviews
 
+Each review describes the library as it was then. The owner has since decided points 1 to 12, and
+README.md and NOTES.md say what holds today.
+
 ## 2027-01-06, at cccfd29: no bug found
 
 ### What I tried
