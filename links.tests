@@ -1,4 +1,16 @@
+// Tries the calls on examples, by subject. Those for keys are in tests/keys.tests.
+
+const docs_page = "https://example.com/docs/a.html"
+
 fn normal(address: [u8]) -> Text { normalize(address).utf8_lossy() }
+
+fn resolved(base: Str, link: Str) -> Text { parse(base).resolve(link).text().utf8_lossy() }
+
+fn port(address: Str) -> u16? { parse(address).parts().port }
+
+fn host_kind(host: Str) -> HostKind? { parse("http://{host}/").parts().host?.kind }
+
+// Reading an address, and its normal form.
 
 test "the equivalent spellings in RFC 3986, section 6.2" {
   expect normal("eXAMPLE://a/./b/../b/%63/%7bfoo%7d") == "example://a/b/c/%7Bfoo%7D"
@@ -57,6 +69,12 @@ test "bytes that aren't UTF-8 are escaped" {
   expect normal(concat(["http://h/caf", [0xe9]])) == "http://h/caf%E9"
 }
 
+test "a page leaves out only the fragment" {
+  expect parse("http://h/a?b#c").page() == "http://h/a?b"
+}
+
+// Refusing an address.
+
 test "an address needs a scheme" {
   expect parse(
     each("", "/a", "//h/", "www.example.com", ":a", "1a:b", "%68ttp://h", "a?b:c")
@@ -68,11 +86,23 @@ test "a fault in any component is reported" {
   expect parse(concat(["a:#", [1], "x"])) fails :bad_character
 }
 
-test "a page leaves out only the fragment" {
-  expect parse("http://h/a?b#c").page() == "http://h/a?b"
+fn complaint(address: Str) -> Text {
+  _ = parse(address) catch problem { return describe(problem) }
+  "accepted"
 }
 
-fn resolved(base: Str, link: Str) -> Text { parse(base).resolve(link).text().utf8_lossy() }
+test complaint {
+  "example.com/a"       => "the address has no scheme"
+  "http://h/100%"       => "a % isn't followed by two hex digits"
+  "http://[::1]8080/"   => "there's a control character, or a character that can't be in that part"
+  "ftp://ann@h:pass@h/" => "there's a control character, or a character that can't be in that part"
+  "http://[::g]/"       => "the host in brackets isn't an IP address"
+  "http://h:65536/"     => "the port isn't a number from 0 to 65535"
+  "http:///other/x"     => "the address has no host"
+  "http://127.1/"       => "the host ends in a number but isn't a plain IPv4 address"
+}
+
+// Resolving a link.
 
 fn resolved_in_rfc(link: Str) -> Text { resolved("http://a/b/c/d;p?q", link) }
 
@@ -173,32 +203,6 @@ test "a link that a browser would take to another site is refused" {
   expect resolved("http://h/", each(`\\other`, `/\other`, "/\t/other")) fails :bad_character
 }
 
-const docs_page = "https://example.com/docs/a.html"
-
-test "a web address needs a host" {
-  address = each("HTTP:///x", "http://ann@/x", "http://:80/x", "ftp:/pub", "ws:x", "wss://")
-  expect parse(address) fails :no_host
-  expect normalize(address) fails :no_host
-}
-
-test "an address with neither a scheme nor a host is refused for its scheme" {
-  expect parse("///x") fails :no_scheme
-  expect normalize("///x") fails :no_scheme
-}
-
-test "a link that would lead to a web address with no host is refused" {
-  link = each("///other/x", "//", "//?q", "//:8080/x", "https:/other/x", "https:other/x", "http:g")
-  expect resolved(docs_page, link) fails :no_host
-  expect resolved("file:///docs/a.html", "http:///x") fails :no_host
-}
-
-test "other schemes need no host" {
-  address = each("file:///a", "file:/a", "mailto:Joe@Example.COM")
-  expect normal(address) == address
-  expect resolved("file:///docs/a.html", "///other/x") == "file:///other/x"
-  expect resolved(docs_page, address) == address
-}
-
 test "a path that begins with two slashes stays on the page's host" {
   page = parse(docs_page)
   target = page.resolve("/.//other/x")
@@ -206,6 +210,8 @@ test "a path that begins with two slashes stays on the page's host" {
   expect target.parts().host == Host { text: "example.com", kind: :name }
   expect page.link_to(target) == "..//other/x"
 }
+
+// A stray % in a fragment.
 
 test "a stray % in a fragment doesn't lose the page" {
   page = parse(docs_page + each("", "#50%"))
@@ -238,6 +244,40 @@ test "a stray % in a fragment isn't blamed for another problem" {
   expect resolved(docs_page, "///other#5%") fails :no_host
   expect parse("b.html#5%") fails :no_scheme
 }
+
+// Web hosts that are missing.
+
+test "a web address needs a host" {
+  address = each("HTTP:///x", "http://ann@/x", "http://:80/x", "ftp:/pub", "ws:x", "wss://")
+  expect parse(address) fails :no_host
+  expect normalize(address) fails :no_host
+}
+
+test "an address with neither a scheme nor a host is refused for its scheme" {
+  expect parse("///x") fails :no_scheme
+  expect normalize("///x") fails :no_scheme
+}
+
+test "a link that would lead to a web address with no host is refused" {
+  link = each("///other/x", "//", "//?q", "//:8080/x", "https:/other/x", "https:other/x", "http:g")
+  expect resolved(docs_page, link) fails :no_host
+  expect resolved("file:///docs/a.html", "http:///x") fails :no_host
+}
+
+test "other schemes need no host" {
+  address = each("file:///a", "file:/a", "mailto:Joe@Example.COM")
+  expect normal(address) == address
+  expect resolved("file:///docs/a.html", "///other/x") == "file:///other/x"
+  expect resolved(docs_page, address) == address
+}
+
+test "a web host of nothing but dots is no host" {
+  server = each(".", "..", "%2e", "ann@.:81")
+  expect parse("http://{server}/x") fails :no_host
+  expect resolved(docs_page, "//{server}/x") fails :no_host
+}
+
+// Web hosts that end in a dot.
 
 test "a web host is written without its final dot" {
   url = parse("https://Example.COM./docs/a.html#top")
@@ -282,12 +322,6 @@ test "what's left without a final dot may be a numeric address" {
   expect url.parts().host == Host { text: "127.0.0.1", kind: :ipv4([127, 0, 0, 1]) }
 }
 
-test "a web host of nothing but dots is no host" {
-  server = each(".", "..", "%2e", "ann@.:81")
-  expect parse("http://{server}/x") fails :no_host
-  expect resolved(docs_page, "//{server}/x") fails :no_host
-}
-
 test "a host in brackets, or under another scheme, keeps its final dot" {
   address = each("http://[v1.a.]/", "file://server./a", "mailto:ann@example.com.", "httpx://./")
   expect normal(address) == address
@@ -300,6 +334,8 @@ test "a host in brackets, or under another scheme, keeps its final dot" {
   expect page.link_to(target) == "//example.com./b"
   expect page.resolve("http://example.com./b").text() == "http://example.com/b"
 }
+
+// Web hosts that end in a number.
 
 test "a web host that ends in a number is refused unless it's a plain IPv4 address" {
   address = each(
@@ -340,6 +376,13 @@ test "a numeric host doesn't hide another problem" {
   expect parse("http://127.1:65536/") fails :bad_port
   expect parse("http://127.1/100%") fails :bad_escape
 }
+
+test "under another scheme, a numeric host that isn't a plain address is a name" {
+  host = each("1.2.3.256", "1.2.3.04", "127.1", "0x7f.0.0.1")
+  expect parse("git://{host}/").parts().host?.kind == :name
+}
+
+// Writing a link.
 
 fn link(base: Str, target: Str) -> Text { parse(base).link_to(parse(target)).utf8_lossy() }
 
@@ -413,6 +456,8 @@ test "a written link resolves to its target, and within a site it's always relat
   }
 }
 
+// A URL's parts.
+
 test "the parts are in normal form" {
   url = parse("HTTP://Ann@Example.COM:8080/a/../%7eb%2f?q=%3d#Top")
   expect url.parts() == Parts {
@@ -448,8 +493,6 @@ test "an empty part isn't an absent one" {
   }
 }
 
-fn port(address: Str) -> u16? { parse(address).parts().port }
-
 test port {
   "http://h"      => 80
   "https://h:443" => 443
@@ -458,18 +501,11 @@ test port {
   "other:a"       => none
 }
 
-fn host_kind(host: Str) -> HostKind? { parse("http://{host}/").parts().host?.kind }
-
 test host_kind {
   "192.0.2.255"   => :ipv4([192, 0, 2, 255])
   "%31.2.3.4"     => :ipv4([1, 2, 3, 4])
   "[2001:db8::1]" => :ipv6([0x20, 0x01, 0x0d, 0xb8, 0, 0, 0, 0, 0, 0, 0, 0, 0, 0, 0, 1])
   "[v1.a]"        => :future_address
-}
-
-test "under another scheme, a numeric host that isn't a plain address is a name" {
-  host = each("1.2.3.256", "1.2.3.04", "127.1", "0x7f.0.0.1")
-  expect parse("git://{host}/").parts().host?.kind == :name
 }
 
 fn segments(address: Str) -> List<Text> {
@@ -501,20 +537,4 @@ test "only & ends a parameter" {
   expect parse("http://h/?next=/a?b=1&c=2").parameters()
     == [Parameter { name: "next", value: "/a?b=1" }, Parameter { name: "c", value: "2" }]
   expect parse("a:??x;y=1;z=+,#f&g").parameters() == [Parameter { name: "?x;y", value: "1;z=+," }]
-}
-
-fn complaint(address: Str) -> Text {
-  _ = parse(address) catch problem { return describe(problem) }
-  "accepted"
-}
-
-test complaint {
-  "example.com/a"       => "the address has no scheme"
-  "http://h/100%"       => "a % isn't followed by two hex digits"
-  "http://[::1]8080/"   => "there's a control character, or a character that can't be in that part"
-  "ftp://ann@h:pass@h/" => "there's a control character, or a character that can't be in that part"
-  "http://[::g]/"       => "the host in brackets isn't an IP address"
-  "http://h:65536/"     => "the port isn't a number from 0 to 65535"
-  "http:///other/x"     => "the address has no host"
-  "http://127.1/"       => "the host ends in a number but isn't a plain IPv4 address"
 }
