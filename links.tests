@@ -69,6 +69,17 @@ test "bytes that aren't UTF-8 are escaped" {
   expect normal(concat(["http://h/caf", [0xe9]])) == "http://h/caf%E9"
 }
 
+test "only a host's ASCII letters have a case, and there's no Punycode" {
+  expect normal("http://BÜCHER.example/") == "http://b%C3%9Ccher.example/"
+  expect normal("http://bücher.example/") == "http://b%C3%BCcher.example/"
+  expect normal("http://XN--bcher-kva.example/") == "http://xn--bcher-kva.example/"
+}
+
+test "the content of a data link is a path like any other" {
+  expect normal("data:text/html,a/../b") == "data:text/b"
+  expect normal("data:text/plain,100%") fails :bad_escape
+}
+
 test "a page leaves out only the fragment" {
   expect parse("http://h/a?b#c").page() == "http://h/a?b"
 }
@@ -188,6 +199,12 @@ test "on any kind of page, a link with no path keeps the query unless it has its
   expect resolved("{page}?subject=hi#old", "#f") == "{page}?subject=hi#f"
   expect resolved("{page}?subject=hi#old", "?") == "{page}?"
   expect resolved("{page}?subject=hi#old", "?q#f") == "{page}?q#f"
+}
+
+test "a form feed around a link is ignored, unlike a no-break space or a vertical tab" {
+  expect resolved("http://h/d/", "\x0ca\x0c") == "http://h/d/a"
+  expect resolved("http://h/d/", "\u{a0}a") == "http://h/d/%C2%A0a"
+  expect resolved("http://h/d/", each("\x0ba", "a\x0b")) fails :bad_character
 }
 
 test "a byte order mark is part of a link" {
@@ -371,6 +388,12 @@ test "other hosts with digits are still addresses or names" {
   expect host_kind("[v1.127.1]") == :future_address
 }
 
+test "full-width digits make a name" {
+  host = "%EF%BC%91%EF%BC%92%EF%BC%97.%EF%BC%91"
+  expect normal("http://１２７.１/") == "http://{host}/"
+  expect parse("http://１２７.１/").parts().host == Host { text: host, kind: :name }
+}
+
 test "a numeric host doesn't hide another problem" {
   expect parse("//127.1/") fails :no_scheme
   expect parse("http://127.1:65536/") fails :bad_port
@@ -490,6 +513,18 @@ test "an empty part isn't an absent one" {
     path: "/",
     query: "",
     fragment: "",
+  }
+}
+
+test "a host and a port with no slashes before them are a scheme and a path" {
+  expect parse("localhost:8080/admin").parts() == Parts {
+    scheme: "localhost",
+    userinfo: none,
+    host: none,
+    port: none,
+    path: "8080/admin",
+    query: none,
+    fragment: none,
   }
 }
 

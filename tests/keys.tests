@@ -40,6 +40,13 @@ test "a listed host loses its final dot" {
   expect key("site 127.0.0.1%2e b..", "http://b/") == "http://127.0.0.1/"
 }
 
+test "a section lists each spelling of its hosts, but not an IPv4 address inside an IPv6 one" {
+  rules = "secure\nsite 127.0.0.1 [::1] localhost"
+  expect key(rules, "http://LOCALHOST.:8080/a") == "http://127.0.0.1:8080/a"
+  expect key(rules, "http://[0::1]:80/a") == "https://127.0.0.1/a"
+  expect key(rules, "http://[::ffff:127.0.0.1]/a") == "https://[::ffff:127.0.0.1]/a"
+}
+
 test "http becomes https unless the normal form has a port" {
   expect key("secure", each("http://h", "http://h:80", "http://h:", "https://h:443"))
     == "https://h/"
