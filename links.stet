@@ -2,7 +2,13 @@
 //
 // Text goes in and out as bytes, since a link from a page needn't be valid UTF-8. What comes out
 // is always printable ASCII.
+//
+// This file has the calls, each with the claims about that one call. promises/ has the claims that
+// span several calls, by subject, with the terms that the claims use. proofs/ has only what's
+// needed to prove them.
 
+part promises/normal_forms, promises/fragments, promises/hosts
+part promises/reading_rules, promises/keys
 part proofs/normal_form, proofs/written_links, proofs/shared_keys, proofs/final_dots
 
 // A panic would abort the caller's whole process.
@@ -370,317 +376,4 @@ fn add_component(edit out: List<u8>, delimiter: u8, component: List<u8>?) {
     out.push(delimiter)
     out.extend(text)
   }
-}
-
-// What the URL means, for claims.
-spec fn Url.meaning(self) -> rfc.Meaning {
-  rfc.Meaning {
-    scheme: @scheme,
-    server: reference.optional_server(@authority),
-    path: rfc.meaning(@path, :path),
-    query: rfc.optional_meaning(@query, :query),
-    fragment: rfc.optional_meaning(@fragment, :fragment),
-  }
-}
-
-// Whether the RFC's rules take the link from this page to the target.
-spec fn Url.is_link_to(self, link: [u8], target: Url) -> Bool {
-  rfc.is_readable_link(link) and rfc.resolve(@meaning(), rfc.reference(link)) == target.meaning()
-}
-
-// The normal form, for claims.
-spec fn Url.spelled(self) -> [u8] {
-  @scheme
-    + ":"
-    + reference.spelled_authority(@authority)
-    + @spelled_path()
-    + reference.delimited('?', @query)
-    + reference.delimited('#', @fragment)
-}
-
-spec fn Url.spelled_ending(self) -> [u8] {
-  reference.delimited('?', @query) + reference.delimited('#', @fragment)
-}
-
-spec fn Url.spelled_path(self) -> [u8] {
-  if @authority is none { paths.without_authority(@path) } else { @path }
-}
-
-// Whether this is what the rules make of the URL.
-spec fn Url.is_key_of(self, url: Url, rules: Rules) -> Bool {
-  if url.scheme is not "http" | "https" { return self == Url { ..url, fragment: none } }
-  given = url.authority else return false
-  site = rules.site(given.host)
-  (if site.is_secure() and given.port is none { @scheme == "https" } else { @scheme == url.scheme })
-    and @authority is some(server)
-    and server.userinfo == given.userinfo
-    and server.host == site.host
-    and server.port == given.port
-    and @path == keys.kept_segments(url.path, site).join("/")
-    and keys.is_key_of_query(@query, url.query, site)
-    and @fragment is none
-}
-
-spec fn differ_only_as_allowed(a: Url, b: Url, rules: Rules) -> Bool {
-  if a.scheme is not "http" | "https" or b.scheme is not "http" | "https" {
-    return Url { ..a, fragment: none } == Url { ..b, fragment: none }
-  }
-
-  first = a.authority else return false
-  second = b.authority else return false
-  site = rules.site(first.host)
-  (a.scheme == b.scheme or (site.is_secure() and first.port is none))
-    and first.userinfo == second.userinfo
-    and (first.host == second.host or rules.lists_together(first.host, second.host))
-    and first.port == second.port
-    and keys.kept_segments(a.path, site) == keys.kept_segments(b.path, site)
-    and keys.queries_match(a.query, b.query, site)
-}
-
-spec fn is_printable(text: [u8]) -> Bool {
-  every byte in text { '!' <= byte <= '~' }
-}
-
-// Either link may have no fragment, or one with anything in it but a control character.
-spec fn differ_only_in_fragments(a: [u8], b: [u8]) -> Bool {
-  (first, first_fragment) = a.trim().cut('#')
-  (second, second_fragment) = b.trim().cut('#')
-  first == second
-    and has_no_controls(first_fragment else [])
-    and has_no_controls(second_fragment else [])
-}
-
-spec fn has_no_controls(text: [u8]) -> Bool {
-  every byte in text { byte >= ' ' and byte != 0x7f }
-}
-
-// Whether the second link is the first with one more dot after its host name, escaped or not.
-spec fn adds_a_final_dot(a: [u8], b: [u8]) -> Bool {
-  a_server = rfc.split(a).server else return false
-  b_server = rfc.split(b).server else return false
-  (first, second) = (rfc.split_server(a_server), rfc.split_server(b_server))
-  rfc.Written { ..rfc.split(a), server: none } == rfc.Written { ..rfc.split(b), server: none }
-    and first.userinfo == second.userinfo
-    and first.port == second.port
-    and is_name_with_a_dot(second.host, first.host)
-}
-
-spec fn is_name_with_a_dot(host: [u8], name: [u8]) -> Bool {
-  not name.starts_with("[") and (host == name + "." or host == name + "%2E" or host == name + "%2e")
-}
-
-// Whether the URL has the host that's written, less nothing but a web name's final dots.
-spec fn Url.is_on(self, written: [u8]) -> Bool {
-  server = @meaning().server else return false
-  if @scheme is "http" | "https" | "ws" | "wss" | "ftp" and rfc.host(written) is :name(given) {
-    server.host is :name(kept)
-      and rfc.begins(given, kept)
-      and every at in kept.size..given.size { given[at] == '.' }
-  } else {
-    server.host == rfc.host(written)
-  }
-}
-
-spec fn ends_in_number(host: [u8]) -> Bool {
-  label = host[(host.find_last('.') else -1) + 1..]
-  (label.size > 0 and every byte in label { digit_of(byte) < 10 })
-    or ((label.starts_with("0x") or label.starts_with("0X"))
-      and every byte in label[2..] { digit_of(byte) < 16 })
-}
-
-spec fn Url.has_parameter(self, pair: [u8]) -> Bool {
-  @query is some(query) and query.parts('&').has(pair)
-}
-
-spec fn Parameter.spelled(self) -> [u8] {
-  if @value is some(value) { @name + "=" + value } else { @name }
-}
-
-pub proof fn normalizing_twice_changes_nothing(address: [u8]) {
-  claim if normalize(address) returns once { normalize(once) == once }
-}
-
-pub proof fn normal_forms_match_just_when_meanings_do(a: [u8], b: [u8]) {
-  claim if normalize(a) returns first and normalize(b) returns second {
-    (first == second) == (rfc.address(a) == rfc.address(b))
-  }
-
-  if parse(a) returns first and parse(b) returns second { has_one_spelling(first, second) }
-}
-
-// So the checker never visits a page twice under two spellings, nor takes two pages for one.
-pub proof fn pages_match_just_when_meanings_do(a: Url, b: Url) {
-  spec first = Url { ..a, fragment: none }
-  spec second = Url { ..b, fragment: none }
-
-  claim (a.page() == b.page()) == (first.meaning() == second.meaning())
-
-  has_one_spelling(first, second)
-  if first.spelled().size <= 1 << 48 { spells_its_meaning(first) }
-  if second.spelled().size <= 1 << 48 { spells_its_meaning(second) }
-}
-
-// So whatever fetches a web address has no host to guess, and finds the one that the checker saw.
-pub proof fn a_web_address_shows_its_host(url: Url) {
-  claim if url.parts().scheme is "http" | "https" | "ws" | "wss" | "ftp" {
-    url.parts().host is some(host)
-      and host.text.size > 0
-      and not host.text.ends_with(".")
-      and rfc.written_host(url.text()) == host.text
-      and rfc.written_host(url.page()) == host.text
-  }
-
-  spec page = Url { ..url, fragment: none }
-  if url.spelled().size <= 1 << 48 { spells_its_meaning(url) }
-  if page.spelled().size <= 1 << 48 { spells_its_meaning(page) }
-}
-
-// So a checker that goes by the parts never takes a numeric address for a name.
-pub proof fn a_web_host_that_ends_in_a_number_is_an_address(url: Url) {
-  claim if url.parts().scheme is "http" | "https" | "ws" | "wss" | "ftp"
-      and url.parts().host is some(host)
-      and ends_in_number(host.text) {
-    host.kind is :ipv4(_)
-  }
-
-  if url.authority is some(server) { authority.shows_if_it_is_unclear(server.host) }
-}
-
-// So a stray % in a fragment never gets a link refused, or takes it to another page.
-pub proof fn a_fragment_never_changes_the_page(page: Url, a: [u8], b: [u8]) {
-  require differ_only_in_fragments(a, b)
-
-  claim if page.resolve(a) returns _ { page.resolve(b) never fails _ }
-  claim if page.resolve(a) returns first and page.resolve(b) returns second {
-    first.page() == second.page()
-  }
-
-  claim if parse(a) returns _ { parse(b) never fails _ }
-  claim if parse(a) returns first and parse(b) returns second { first.page() == second.page() }
-
-  if page.resolve(a) returns first and page.resolve(b) returns second {
-    pages_match_just_when_meanings_do(first, second)
-  }
-
-  if parse(a) returns first and parse(b) returns second {
-    pages_match_just_when_meanings_do(first, second)
-  }
-}
-
-// The two give one Url, and so one page and one key. A link may take its scheme from the page.
-pub proof fn a_final_dot_never_makes_another_url(page: Url, a: [u8], b: [u8]) {
-  require adds_a_final_dot(a, b) or adds_a_final_dot(b, a)
-  require (rfc.reference(a).scheme else page.scheme[..]) is "http" | "https" | "ws" | "wss" | "ftp"
-
-  claim if page.resolve(a) returns url { page.resolve(b) == url }
-  claim if parse(a) returns url { parse(b) == url }
-
-  if adds_a_final_dot(a, b) { read_alike(a, b) } else { read_alike(b, a) }
-  if page.resolve(a) returns first and page.resolve(b) returns second {
-    has_one_spelling(first, second)
-  }
-
-  if parse(a) returns first and parse(b) returns second { has_one_spelling(first, second) }
-}
-
-// So leaving out dots never sends the checker to another site.
-pub proof fn a_host_loses_only_final_dots(page: Url, link: [u8]) {
-  claim if rfc.written_host(link) is some(host) and page.resolve(link) returns url {
-    url.is_on(host)
-  }
-
-  claim if rfc.written_host(link) is some(host) and parse(link) returns url { url.is_on(host) }
-
-  if rfc.written_host(link) is some(host) and rfc.host(host) is :name(name) { only_dots_go(name) }
-}
-
-// So no link can put a space, a line break or a zero byte in a request that the checker sends.
-pub proof fn what_is_written_is_printable(page: Url, target: Url) {
-  claim is_printable(target.text()) and is_printable(target.page())
-  claim is_printable(page.link_to(target))
-
-  spells_printably(target)
-}
-
-pub proof fn a_key_is_a_normal_form(url: Url, rules: Rules) {
-  claim normalize(url.key(rules)) == url.key(rules)
-}
-
-pub proof fn a_key_is_its_own_key(url: Url, rules: Rules) {
-  claim parse(url.key(rules)).key(rules) == url.key(rules)
-
-  if url.under(rules) returns once and once.under(rules) returns twice {
-    is_its_own_key(url, once, rules)
-    has_one_key(once, once, twice, rules)
-  }
-}
-
-// So the checker visits a page once however its site spells it, and skips no other page.
-pub proof fn keys_match_just_when_the_rules_allow(a: Url, b: Url, rules: Rules) {
-  claim (a.key(rules) == b.key(rules)) == differ_only_as_allowed(a, b, rules)
-
-  if a.under(rules) returns first and b.under(rules) returns second {
-    share_a_key(a, first, b, second, rules)
-    pages_match_just_when_meanings_do(first, second)
-    has_one_spelling(first, second)
-  }
-}
-
-// So one site's rules never make the checker skip a page of another.
-pub proof fn a_host_with_no_rules_keeps_its_pages(text: [u8], url: Url) {
-  spec lines = rule_text.lines(text)
-
-  require if url.meaning().server is some(server) {
-    rule_text.section_of(server.host, lines).size == 0
-      and every rule: rule_text.Rule { not rule_text.applies(rule, server.host, lines) }
-  }
-
-  claim if parse_rules(text) returns rules { url.key(rules) == url.page() }
-
-  if parse_rules(text) returns rules and url.authority is some(server) {
-    site = rules.site(server.host)
-    site_rules.a_site_has_the_rules_in_the_text(rules, lines, server.host, [])
-    prove every name: List<u8> { not (site.names_session(name) or site.names_index(name)) } by {
-      site_rules.a_site_has_the_rules_in_the_text(rules, lines, server.host, name)
-    }
-
-    keys.path_is_left_alone(url.path, site)
-  }
-}
-
-// So a site that separates parameters with `;` loses no page to a `drop` that names just one of
-// them.
-pub proof fn a_key_keeps_parameters_with_semicolons(text: [u8], url: Url, pair: List<u8>) {
-  spec lines = rule_text.lines(text)
-
-  require url.has_parameter(pair) and pair.has(';')
-  require if url.meaning().server is some(server) {
-    not rule_text.applies(:drop("*"), server.host, lines)
-  }
-
-  claim if parse_rules(text) returns rules { parse(url.key(rules)).has_parameter(pair) }
-
-  if parse_rules(text) returns rules and url.under(rules) returns key {
-    if url.authority is some(server) {
-      site_rules.a_site_has_the_rules_in_the_text(rules, lines, server.host, [])
-      prove keys.kept_parameters(url.query else [], rules.site(server.host)).has(pair)
-    }
-
-    prove key.has_parameter(pair)
-  }
-}
-
-// So no rule that an editor shows on a line of its own is read as part of a comment.
-pub proof fn rules_with_a_lone_cr_are_refused(text: [u8], at: Size) {
-  require text.get(at) == '\r' and text.get(at + 1) != '\n'
-
-  claim parse_rules(text) fails _
-
-  site_rules.a_lone_cr_makes_a_bad_line(text, at)
-}
-
-pub proof fn with_no_rules_the_key_is_the_page(url: Url) {
-  claim url.key(parse_rules("")) == url.page()
-
-  a_host_with_no_rules_keeps_its_pages("", url)
 }

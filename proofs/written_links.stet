@@ -1,5 +1,10 @@
 part of links
 
+// Whether the RFC's rules take the link from this page to the target.
+spec fn Url.is_link_to(self, link: [u8], target: Url) -> Bool {
+  rfc.is_readable_link(link) and rfc.resolve(@meaning(), rfc.reference(link)) == target.meaning()
+}
+
 // Each link that `relative_link` writes leads to the target. `start` is what's before its query.
 proof fn relative_link_arrives(page: Url, target: Url, start: List<u8>, link: [u8]) {
   spec query = if start.size == 0 and page.query == target.query { none } else { target.query }
