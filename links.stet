@@ -45,24 +45,52 @@ pub type Url {
   claim reference.is_absent_or_tidy(@query, :query)
   claim reference.is_absent_or_tidy(@fragment, :fragment)
 
-// The components of a Url, without their delimiters. They're in normal form, so they still have
-// their escapes, and they point into the Url.
-pub data Parts {
-  scheme: [u8],
-  userinfo: [u8]?,
-  host: Host?,
-  // The port to connect to. That's the scheme's default if the URL has a host but names no port.
-  port: u16?,
-  path: [u8],
-  query: [u8]?,
-  fragment: [u8]?,
+// Leaves out a default port and a web host's final dots, and gives a host at least the path `/`
+// (section 6.2.3). Refuses a web address with no host, since a program that fetches one may take
+// its first segment for the host. Also refuses one whose host may be an address in disguise.
+fn Url.new(
+  take scheme: List<u8>,
+  take authority: Authority?,
+  take path: List<u8>,
+  take query: List<u8>?,
+  take fragment: List<u8>?,
+) -> Url fails Problem {
+  proved require reference.is_normal_scheme(scheme)
+  proved require if authority is some(server) {
+    server.is_normal() and (path.size == 0 or path.starts_with("/"))
+  }
+
+  proved require escapes.is_tidy(path, :path) and paths.has_no_dot_segments(path)
+  proved require reference.is_absent_or_tidy(query, :query)
+  proved require reference.is_absent_or_tidy(fragment, :fragment)
+
+  if is_web_scheme(scheme) {
+    edit server = authority else fail :no_host
+    remove_final_dots(edit server.host)
+    if server.host.is_empty() { fail :no_host }
+    if is_unclear_address(server.host) { fail :unclear_address }
+  }
+
+  if edit authority is some(server) {
+    if server.port == default_port(scheme) { server.port = none }
+    if path.is_empty() { path.push('/') }
+  }
+
+  Url { scheme, authority, path, query, fragment }
 }
 
-// The text of an IPv6 or future address has its brackets.
-pub data Host { text: [u8], kind: HostKind }
+// These are http, https, ws, wss and ftp.
+fn is_web_scheme(scheme: [u8]) -> Bool { default_port(scheme) is not none }
 
-// One `name=value` of a query. With no `=`, it has no value.
-pub data Parameter { name: [u8], value: [u8]? }
+fn default_port(scheme: [u8]) -> u16? {
+  claim authority.port_number(result) == rfc.default_port(scheme)
+
+  if scheme == "http" or scheme == "ws" { return 80 }
+  if scheme == "https" or scheme == "wss" { return 443 }
+  if scheme == "ftp" { 21 } else { none }
+}
+
+// Reading an address or a link.
 
 // Reads an absolute URL, such as the address of a page.
 export fn parse(address: [u8]) -> Url fails Problem {
@@ -78,18 +106,6 @@ export fn parse(address: [u8]) -> Url fails Problem {
 
   Reference { scheme, authority, path, query, fragment } = take reference.parse(address)
   Url(scheme else fail :no_scheme, authority, paths.remove_dot_segments(path), query, fragment)
-}
-
-// Returns the normal form of an absolute URL.
-export fn normalize(address: [u8]) -> List<u8> fails Problem {
-  claim terminates
-  claim succeeds == rfc.is_readable_address(address)
-  claim if fails problem { rfc.address_has_problem(address, problem) }
-
-  // No escape is decoded, and nothing else is changed, if that would change the meaning.
-  claim if succeeds { rfc.address(result) == rfc.address(address) }
-
-  parse(address).text()
 }
 
 // Returns where a link on this page leads (section 5.2.2).
@@ -121,6 +137,70 @@ export fn Url.resolve(self, link: [u8]) -> Url fails Problem {
     Url(@scheme, @authority, paths.resolve(@path, path), query, fragment)
   }
 }
+
+// Returns a sentence that says what's wrong. It's never freed.
+export fn describe(problem: Problem) -> Str {
+  claim terminates
+
+  problem.message
+}
+
+// Writing the normal form.
+
+// Returns the normal form of an absolute URL.
+export fn normalize(address: [u8]) -> List<u8> fails Problem {
+  claim terminates
+  claim succeeds == rfc.is_readable_address(address)
+  claim if fails problem { rfc.address_has_problem(address, problem) }
+
+  // No escape is decoded, and nothing else is changed, if that would change the meaning.
+  claim if succeeds { rfc.address(result) == rfc.address(address) }
+
+  parse(address).text()
+}
+
+// Returns the normal form.
+export fn Url.text(self) -> List<u8> {
+  claim terminates
+  claim result == @spelled()
+  claim rfc.address(result) == @meaning() by { spells_its_meaning(self) }
+
+  var out = @page()
+  add_component(edit out, '#', @fragment)
+  out
+}
+
+// Returns the normal form without its fragment. Links to the same page give the same text.
+export fn Url.page(self) -> List<u8> {
+  claim terminates
+  claim result + reference.delimited('#', @fragment) == @spelled()
+
+  var out = copy @scheme
+  out.push(':')
+  @add_hierarchy(edit out)
+  add_component(edit out, '?', @query)
+  out
+}
+
+// Appends the authority and the path.
+fn Url.add_hierarchy(self, edit out: List<u8>) {
+  if @authority is some(server) {
+    out.extend("//")
+    server.write(edit out)
+    out.extend(@path)
+  } else {
+    paths.add_without_authority(edit out, @path)
+  }
+}
+
+fn add_component(edit out: List<u8>, delimiter: u8, component: List<u8>?) {
+  if component is some(text) {
+    out.push(delimiter)
+    out.extend(text)
+  }
+}
+
+// Writing a link from one URL to another.
 
 // Returns a short link that leads from this page to the target. If the two have too little in
 // common, it's the target's normal form.
@@ -174,120 +254,26 @@ fn Url.relative_link(self, target: Url) -> List<u8>? {
   link
 }
 
-// Returns a sentence that says what's wrong. It's never freed.
-export fn describe(problem: Problem) -> Str {
-  claim terminates
+// A URL's parts.
 
-  problem.message
+// The components of a Url, without their delimiters. They're in normal form, so they still have
+// their escapes, and they point into the Url.
+pub data Parts {
+  scheme: [u8],
+  userinfo: [u8]?,
+  host: Host?,
+  // The port to connect to. That's the scheme's default if the URL has a host but names no port.
+  port: u16?,
+  path: [u8],
+  query: [u8]?,
+  fragment: [u8]?,
 }
 
-// Leaves out a default port and a web host's final dots, and gives a host at least the path `/`
-// (section 6.2.3). Refuses a web address with no host, since a program that fetches one may take
-// its first segment for the host. Also refuses one whose host may be an address in disguise.
-fn Url.new(
-  take scheme: List<u8>,
-  take authority: Authority?,
-  take path: List<u8>,
-  take query: List<u8>?,
-  take fragment: List<u8>?,
-) -> Url fails Problem {
-  proved require reference.is_normal_scheme(scheme)
-  proved require if authority is some(server) {
-    server.is_normal() and (path.size == 0 or path.starts_with("/"))
-  }
+// The text of an IPv6 or future address has its brackets.
+pub data Host { text: [u8], kind: HostKind }
 
-  proved require escapes.is_tidy(path, :path) and paths.has_no_dot_segments(path)
-  proved require reference.is_absent_or_tidy(query, :query)
-  proved require reference.is_absent_or_tidy(fragment, :fragment)
-
-  if is_web_scheme(scheme) {
-    edit server = authority else fail :no_host
-    remove_final_dots(edit server.host)
-    if server.host.is_empty() { fail :no_host }
-    if is_unclear_address(server.host) { fail :unclear_address }
-  }
-
-  if edit authority is some(server) {
-    if server.port == default_port(scheme) { server.port = none }
-    if path.is_empty() { path.push('/') }
-  }
-
-  Url { scheme, authority, path, query, fragment }
-}
-
-// These are http, https, ws, wss and ftp.
-fn is_web_scheme(scheme: [u8]) -> Bool { default_port(scheme) is not none }
-
-fn default_port(scheme: [u8]) -> u16? {
-  claim authority.port_number(result) == rfc.default_port(scheme)
-
-  if scheme == "http" or scheme == "ws" { return 80 }
-  if scheme == "https" or scheme == "wss" { return 443 }
-  if scheme == "ftp" { 21 } else { none }
-}
-
-// Returns the normal form.
-export fn Url.text(self) -> List<u8> {
-  claim terminates
-  claim result == @spelled()
-  claim rfc.address(result) == @meaning() by { spells_its_meaning(self) }
-
-  var out = @page()
-  add_component(edit out, '#', @fragment)
-  out
-}
-
-// Returns the normal form without its fragment. Links to the same page give the same text.
-export fn Url.page(self) -> List<u8> {
-  claim terminates
-  claim result + reference.delimited('#', @fragment) == @spelled()
-
-  var out = copy @scheme
-  out.push(':')
-  @add_hierarchy(edit out)
-  add_component(edit out, '?', @query)
-  out
-}
-
-// Reads a text of rules for keys, or refuses it with the number of its first bad line.
-export fn parse_rules(text: [u8]) -> Rules fails BadLine {
-  spec lines = rule_text.lines(text)
-
-  claim terminates
-  claim succeeds == (rule_text.first_bad(lines) is none)
-  claim if fails bad { rule_text.first_bad(lines) == bad.number }
-  claim if succeeds { result.follows(lines) }
-
-  site_rules.parse(text)
-}
-
-// Returns one text for all the URLs that the rules call the same page. It's for a set of visited
-// pages, and not for fetching.
-export fn Url.key(self, rules: Rules) -> List<u8> {
-  claim terminates
-  claim parse(result).is_key_of(self, rules)
-
-  @under(rules).page()
-}
-
-// Returns the URL whose normal form is the key.
-fn Url.under(self, rules: Rules) -> Url {
-  claim result.is_key_of(self, rules)
-
-  if @scheme is "http" | "https" and @authority is some(server) {
-    site = rules.site(server.host)
-    proof keys.path_stays_normal(@path, site)
-    Url {
-      scheme: if site.is_secure() and server.port is none { copy "https".bytes } else { @scheme },
-      authority: Authority { ..server, host: site.host },
-      path: keys.path(@path, site),
-      query: if @query is some(query) { keys.query(query, site) } else { none },
-      fragment: none,
-    }
-  } else {
-    Url { ..self, fragment: none }
-  }
-}
+// One `name=value` of a query. With no `=`, it has no value.
+pub data Parameter { name: [u8], value: [u8]? }
 
 // Returns the components.
 export fn Url.parts(self) -> Parts {
@@ -360,20 +346,44 @@ export fn Url.parameters(self) -> List<Parameter> {
   parameters
 }
 
-// Appends the authority and the path.
-fn Url.add_hierarchy(self, edit out: List<u8>) {
-  if @authority is some(server) {
-    out.extend("//")
-    server.write(edit out)
-    out.extend(@path)
-  } else {
-    paths.add_without_authority(edit out, @path)
-  }
+// Keys under a site's own rules.
+
+// Reads a text of rules for keys, or refuses it with the number of its first bad line.
+export fn parse_rules(text: [u8]) -> Rules fails BadLine {
+  spec lines = rule_text.lines(text)
+
+  claim terminates
+  claim succeeds == (rule_text.first_bad(lines) is none)
+  claim if fails bad { rule_text.first_bad(lines) == bad.number }
+  claim if succeeds { result.follows(lines) }
+
+  site_rules.parse(text)
 }
 
-fn add_component(edit out: List<u8>, delimiter: u8, component: List<u8>?) {
-  if component is some(text) {
-    out.push(delimiter)
-    out.extend(text)
+// Returns one text for all the URLs that the rules call the same page. It's for a set of visited
+// pages, and not for fetching.
+export fn Url.key(self, rules: Rules) -> List<u8> {
+  claim terminates
+  claim parse(result).is_key_of(self, rules)
+
+  @under(rules).page()
+}
+
+// Returns the URL whose normal form is the key.
+fn Url.under(self, rules: Rules) -> Url {
+  claim result.is_key_of(self, rules)
+
+  if @scheme is "http" | "https" and @authority is some(server) {
+    site = rules.site(server.host)
+    proof keys.path_stays_normal(@path, site)
+    Url {
+      scheme: if site.is_secure() and server.port is none { copy "https".bytes } else { @scheme },
+      authority: Authority { ..server, host: site.host },
+      path: keys.path(@path, site),
+      query: if @query is some(query) { keys.query(query, site) } else { none },
+      fragment: none,
+    }
+  } else {
+    Url { ..self, fragment: none }
   }
 }
