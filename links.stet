@@ -38,7 +38,7 @@ pub type Url {
       and @path.starts_with("/")
       and (server.port is none or server.port != default_port(@scheme))
   }
-  claim if rfc.needs_host(@scheme) {
+  claim if rfc.is_web_scheme(@scheme) {
     @authority is some(server) and authority.is_normal_web_host(server.host)
   }
   claim escapes.is_tidy(@path, :path) and paths.has_no_dot_segments(@path)

@@ -374,7 +374,7 @@ pub spec fn folder(path: [Int]) -> [Int] {
 // What an absolute address means.
 pub spec fn address(text: [u8]) -> Meaning {
   link = reference(text)
-  without_defaults(Meaning { ..link, path: remove_dot_segments(link.path) })
+  normalized_for_scheme(Meaning { ..link, path: remove_dot_segments(link.path) })
 }
 
 pub spec fn is_readable_address(text: [u8]) -> Bool {
@@ -387,18 +387,22 @@ pub spec fn is_readable_on(page: Meaning, link: [u8]) -> Bool {
 
 spec fn has_bad_host(url: Meaning) -> Bool { lacks_host(url) or has_unclear_host(url) }
 
-// Whether the scheme needs a host, and it's missing or empty (section 3.2.2).
+// Whether it's a web address whose host is missing or empty (section 3.2.2).
 pub spec fn lacks_host(url: Meaning) -> Bool {
-  if not needs_host(url.scheme else []) { return false }
+  if not is_web_scheme(url.scheme else []) { return false }
   named = url.server else return true
   is_empty_host(named.host)
 }
 
 spec fn has_unclear_host(url: Meaning) -> Bool {
-  needs_host(url.scheme else []) and url.server is some(named) and is_unclear_host(named.host)
+  is_web_scheme(url.scheme else []) and url.server is some(named) and is_unclear_host(named.host)
 }
 
-pub spec fn needs_host(scheme: [u8]) -> Bool { scheme is "http" | "https" | "ws" | "wss" | "ftp" }
+// Under these, a URL needs a host, a name's final dots mean nothing, and a host that ends in a
+// number has to be an address.
+pub spec fn is_web_scheme(scheme: [u8]) -> Bool {
+  scheme is "http" | "https" | "ws" | "wss" | "ftp"
+}
 
 // The strict form of section 5.2.2. The base is what an address means, so if it has a server its
 // path isn't empty, and section 5.2.3 needs no case for that.
@@ -423,12 +427,12 @@ pub spec fn resolve(base: Meaning, link: Meaning) -> Meaning {
     }
   }
 
-  without_defaults(target)
+  normalized_for_scheme(target)
 }
 
 // After a host, the scheme's default port means the same as none, and an empty path the same as
-// `/`. Under a scheme that needs a host, a name means the same without its final dots.
-pub spec fn without_defaults(url: Meaning) -> Meaning {
+// `/`. Under a web scheme, a name means the same without its final dots.
+pub spec fn normalized_for_scheme(url: Meaning) -> Meaning {
   named = url.server else return url
   scheme = url.scheme else []
   is_default = named.port == default_port(scheme)
@@ -436,7 +440,7 @@ pub spec fn without_defaults(url: Meaning) -> Meaning {
     ..url,
     server: Server {
       ..named,
-      host: if needs_host(scheme) { without_final_dots(named.host) } else { named.host },
+      host: if is_web_scheme(scheme) { without_final_dots(named.host) } else { named.host },
       port: if is_default { none } else { named.port },
     },
     path: if url.path.size == 0 { [slash] } else { url.path },
