@@ -14,7 +14,7 @@ part proofs/normal_form, proofs/written_links, proofs/shared_keys, proofs/final_
 // A panic would abort the caller's whole process.
 must not panic
 
-import ./src/authority { Authority, HostKind, is_unclear_address, remove_final_dots }
+import ./src/authority { Authority, HostKind, tidy_web_host }
 import ./src/escapes
 import ./src/keys
 import ./src/paths
@@ -45,9 +45,8 @@ pub type Url {
   claim reference.is_absent_or_tidy(@query, :query)
   claim reference.is_absent_or_tidy(@fragment, :fragment)
 
-// Leaves out a default port and a web host's final dots, and gives a host at least the path `/`
-// (section 6.2.3). Refuses a web address with no host, since a program that fetches one may take
-// its first segment for the host. Also refuses one whose host may be an address in disguise.
+// Leaves out a default port, and gives a host at least the path `/` (section 6.2.3). A web address
+// has to have a web host. With none, a program that fetches it may take its first segment for one.
 fn Url.new(
   take scheme: List<u8>,
   take authority: Authority?,
@@ -66,9 +65,7 @@ fn Url.new(
 
   if is_web_scheme(scheme) {
     edit server = authority else fail :no_host
-    remove_final_dots(edit server.host)
-    if server.host.is_empty() { fail :no_host }
-    if is_unclear_address(server.host) { fail :unclear_address }
+    tidy_web_host(edit server.host)
   }
 
   if edit authority is some(server) {
@@ -79,8 +76,12 @@ fn Url.new(
   Url { scheme, authority, path, query, fragment }
 }
 
-// These are http, https, ws, wss and ftp.
-fn is_web_scheme(scheme: [u8]) -> Bool { default_port(scheme) is not none }
+// Returns whether the rules for a web host apply under this scheme.
+fn is_web_scheme(scheme: [u8]) -> Bool {
+  claim result == rfc.is_web_scheme(scheme)
+
+  scheme is "http" | "https" | "ws" | "wss" | "ftp"
+}
 
 fn default_port(scheme: [u8]) -> u16? {
   claim authority.port_number(result) == rfc.default_port(scheme)

@@ -63,9 +63,23 @@ pub fn parse_host(text: [u8]) -> List<u8> fails Problem {
   concat(["[", address.text(), "]"])
 }
 
+// Turns a host in normal form into a web host, or says why it can't be one. Both a web address and
+// a `site` line get their host from here, so this is the place for any new rule about it.
+pub fn tidy_web_host(edit host: List<u8>) fails Problem {
+  proved require is_normal_host(host)
+
+  claim if succeeds {
+    is_normal_web_host(host) and rfc.host(host) == rfc.web_host(old host)
+  }
+
+  remove_final_dots(edit host)
+  if host.is_empty() { fail :no_host }
+  if is_unclear_address(host) { fail :unclear_address }
+}
+
 // Takes a host in normal form, where `%2E` is already a dot, and an address in brackets can't end
 // in one. Every final dot goes, or normalizing again would remove another.
-pub fn remove_final_dots(edit host: List<u8>) {
+fn remove_final_dots(edit host: List<u8>) {
   proved require is_normal_host(host)
 
   claim is_normal_host(host) and not host.ends_with(".")
@@ -83,7 +97,7 @@ pub fn remove_final_dots(edit host: List<u8>) {
 
 // Returns whether the host ends in a number without being a plain IPv4 address. Programs read such
 // a host in different ways, and curl fetches `127.1` and `0x7f000001` from 127.0.0.1.
-pub fn is_unclear_address(host: [u8]) -> Bool {
+fn is_unclear_address(host: [u8]) -> Bool {
   proved require is_normal_host(host)
 
   claim result == rfc.is_unclear_host(rfc.host(host)) by { shows_if_it_is_unclear(host) }

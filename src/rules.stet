@@ -124,8 +124,8 @@ fn parse_site_host(word: [u8]) -> List<u8>? {
   if word.has('*') or has_false_separator(word) { return none }
 
   var host = authority.parse_host(word) catch _ { return none }
-  authority.remove_final_dots(edit host)
-  if host.is_empty() or authority.is_unclear_address(host) { none } else { host }
+  authority.tidy_web_host(edit host) catch _ { return none }
+  host
 }
 
 fn RuleSet.add(edit self, keyword: [u8], words: [[u8]]) -> Bool {
