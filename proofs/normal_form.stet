@@ -40,7 +40,7 @@ proof fn spells_its_meaning(url: Url) {
   prove written.spelled() == url.spelled()
   reference.spells_its_meaning(written)
   paths.steps_keep_meaning(written.path, [])
-  if url.authority is some(server) { authority.final_dot(server.host) }
+  if url.authority is some(server) { authority.web_host_ignores_just_a_final_dot(server.host) }
 }
 
 proof fn has_one_spelling(a: Url, b: Url) {

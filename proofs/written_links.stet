@@ -38,6 +38,6 @@ proof fn relative_link_arrives(page: Url, target: Url, start: List<u8>, link: [u
   reference.spells_its_meaning(written)
   paths.destination_keeps_meaning(page.path, written.path)
   paths.without_authority_reads_back(target.path)
-  if target.authority is some(server) { authority.final_dot(server.host) }
+  if target.authority is some(server) { authority.web_host_ignores_just_a_final_dot(server.host) }
   prove rfc.resolve(page.meaning(), written.meaning()) == target.meaning()
 }

@@ -171,25 +171,6 @@ pub proof fn tidy_texts_join(a: [u8], b: [u8], component: Component) {
   }
 }
 
-pub proof fn final_dot(name: [u8]) {
-  require is_tidy(name, :host)
-  decreases name.size
-
-  claim if name.ends_with(".") {
-    rest = name[..name.size - 1]
-    is_tidy(rest, :host) and meaning(name, :host) == meaning(rest, :host) + [rfc.dot]
-  } else {
-    meaning(name, :host).last() != rfc.dot
-  }
-
-  if name.ends_with(".") {
-    // No escape ends in a dot, so what's before one is tidy too.
-    tidy_texts_join(name[..name.size - 1], ".", :host)
-  } else if name.size > 0 {
-    final_dot(name[if name[0] == '%' { 3 } else { 1 }..])
-  }
-}
-
 pub proof fn tidy_is_readable(text: [u8], component: Component) {
   claim if is_tidy(text, component) { rfc.is_readable(text, component) }
 }

@@ -102,7 +102,7 @@ fn Rules.add_section(edit self, words: [[u8]], earlier: ProofOnly<List<Line>>) -
     invariant at == 0 or rule_text.are_new_hosts(words[..at], earlier)
 
     host = parse_site_host(word) else return false
-    proof host_has_one_spelling(host)
+    proof authority.host_has_one_spelling(host)
     proof one_more_host(words, at, earlier)
     if @listed.has(host) { return false }
     if at == 0 { @sections.push(Section { first_host: host }) }

@@ -33,7 +33,7 @@ proof fn last_label_keeps_meaning(name: [u8]) {
   claim rfc.last_label(rfc.meaning(name, :host)) == rfc.meaning(name[start..], :host)
 
   escapes.tidy_texts_join(name[..start], name[start..], :host)
-  escapes.final_dot(name[..start])
+  final_dot_keeps_meaning(name[..start])
   hides_no_dot(name[start..])
 }
 

@@ -93,18 +93,6 @@ proof fn one_more_host(words: [[u8]], at: Int, earlier: [Line]) {
       and rule_text.section_of(rfc.web_host(words[at]), earlier).size == 0)
 }
 
-proof fn host_has_one_spelling(host: List<u8>) {
-  require authority.is_normal_host(host)
-
-  claim every other: List<u8> {
-    if authority.is_normal_host(other) and rfc.host(other) == rfc.host(host) { other == host }
-  } by {
-    if not other.starts_with("[") and not host.starts_with("[") {
-      escapes.has_one_spelling(other, host, :host)
-    }
-  }
-}
-
 proof fn name_has_one_spelling(word: [u8], name: [u8], component: Component) {
   require rule_text.is_tidied(word, name, component)
 
