@@ -19,6 +19,7 @@ import ./src/escapes
 import ./src/keys
 import ./src/paths
 import ./src/problem { Problem }
+import ./src/proofs/list_size { max_list_size }
 import ./src/reference { Reference }
 import ./src/rfc
 import ./src/rule_text

@@ -14,8 +14,8 @@ pub proof fn a_web_address_shows_its_host(url: Url) {
   }
 
   spec page = Url { ..url, fragment: none }
-  if url.spelled().size <= 1 << 48 { spells_its_meaning(url) }
-  if page.spelled().size <= 1 << 48 { spells_its_meaning(page) }
+  if url.spelled().size <= max_list_size { spells_its_meaning(url) }
+  if page.spelled().size <= max_list_size { spells_its_meaning(page) }
 }
 
 // The two give one Url, and so one page and one key. A link may take its scheme from the page.

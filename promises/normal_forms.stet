@@ -55,8 +55,8 @@ pub proof fn pages_match_just_when_meanings_do(a: Url, b: Url) {
   claim (a.page() == b.page()) == (first.meaning() == second.meaning())
 
   has_one_spelling(first, second)
-  if first.spelled().size <= 1 << 48 { spells_its_meaning(first) }
-  if second.spelled().size <= 1 << 48 { spells_its_meaning(second) }
+  if first.spelled().size <= max_list_size { spells_its_meaning(first) }
+  if second.spelled().size <= max_list_size { spells_its_meaning(second) }
 }
 
 // So no link can put a space, a line break or a zero byte in a request that the checker sends.

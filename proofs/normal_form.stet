@@ -2,7 +2,7 @@ part of links
 
 // A Url's normal form spells a Reference from which that Url is built again.
 proof fn reads_back(url: Url, text: [u8]) {
-  require text.size <= 1 << 48
+  require text.size <= max_list_size
 
   claim if text == url.spelled() {
     written = Reference {
@@ -23,7 +23,7 @@ proof fn reads_back(url: Url, text: [u8]) {
 
 // Read afresh by the RFC's rules, a Url's normal form means what the Url does.
 proof fn spells_its_meaning(url: Url) {
-  require url.spelled().size <= 1 << 48
+  require url.spelled().size <= max_list_size
 
   claim rfc.address(url.spelled()) == url.meaning()
   claim if url.authority is some(server) { rfc.written_host(url.spelled()) == server.host }

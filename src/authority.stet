@@ -5,6 +5,7 @@ part proofs/authority_spelling, proofs/dotted_hosts, proofs/numeric_hosts
 import addr
 import ./escapes
 import ./problem { Problem }
+import ./proofs/list_size { max_list_size }
 import ./rfc
 
 // Each field is in normal form. An address in the host keeps its brackets.

@@ -1,5 +1,6 @@
 // A set of names, in which a final `*` matches any ending.
 
+import ./proofs/list_size { max_list_size }
 import ./rule_text
 
 pub type Patterns {
@@ -10,7 +11,10 @@ pub type Patterns {
   prefix_sizes: Set<Size>,
 }
   claim every name in @whole { not name.ends_with("*") }
-  claim every prefix in @prefixes { @prefix_sizes.has(prefix.size) and prefix.size < 1 << 48 }
+  // A prefix has room for its `*` again, so a proof can name the pattern that it came from.
+  claim every prefix in @prefixes {
+    @prefix_sizes.has(prefix.size) and prefix.size < max_list_size
+  }
 
 pub fn Patterns.new() -> Patterns {
   Patterns { whole: Set(), prefixes: Set(), prefix_sizes: Set() }
@@ -59,7 +63,7 @@ pub spec fn Patterns.has(self, pattern: [u8]) -> Bool {
 }
 
 pub proof fn covers_what_it_has(patterns: Patterns, name: List<u8>) {
-  require name.size <= 1 << 48
+  require name.size <= max_list_size
 
   claim patterns.covers(name)
     == any pattern: List<u8> { patterns.has(pattern) and rule_text.matches(pattern, name) }

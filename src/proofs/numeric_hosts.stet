@@ -4,7 +4,7 @@ part of authority
 // on a normal host, where no digit, letter or dot is escaped.
 
 pub proof fn shows_if_it_is_unclear(host: [u8]) {
-  require is_normal_host(host), host.size <= 1 << 48
+  require is_normal_host(host), host.size <= max_list_size
 
   spec label = host[(host.find_last('.') else -1) + 1..]
 
@@ -63,7 +63,7 @@ proof fn means_itself(name: [u8]) {
 }
 
 proof fn ipv4_has_one_spelling(name: [u8]) {
-  require escapes.is_tidy(name, :host), name.size <= 1 << 48
+  require escapes.is_tidy(name, :host), name.size <= max_list_size
 
   claim rfc.is_ipv4(rfc.meaning(name, :host)) == (parsed_ipv4(name) is not none)
 
