@@ -1,18 +1,24 @@
 part of links
 
+// The components that are written in a Url's normal form.
+spec fn Url.as_reference(self) -> Reference {
+  require @spelled().size <= max_list_size
+
+  Reference {
+    scheme: @scheme,
+    authority: @authority,
+    path: @spelled_path(),
+    query: @query,
+    fragment: @fragment,
+  }
+}
+
 // A Url's normal form spells a Reference from which that Url is built again.
 proof fn reads_back(url: Url, text: [u8]) {
   require text.size <= max_list_size
 
   claim if text == url.spelled() {
-    written = Reference {
-      scheme: url.scheme,
-      authority: url.authority,
-      path: url.spelled_path(),
-      query: url.query,
-      fragment: url.fragment,
-    }
-
+    written = url.as_reference()
     written.is_normal()
       and written.spelled() == text
       and paths.after_rfc_steps(written.path, []) == url.path
@@ -28,14 +34,7 @@ proof fn spells_its_meaning(url: Url) {
   claim rfc.address(url.spelled()) == url.meaning()
   claim if url.authority is some(server) { rfc.written_host(url.spelled()) == server.host }
 
-  written = Reference {
-    scheme: url.scheme,
-    authority: url.authority,
-    path: url.spelled_path(),
-    query: url.query,
-    fragment: url.fragment,
-  }
-
+  written = url.as_reference()
   paths.without_authority_reads_back(url.path)
   prove written.spelled() == url.spelled()
   reference.spells_its_meaning(written)
