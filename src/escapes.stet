@@ -42,7 +42,11 @@ pub fn tidy(input: [u8], component: Component) -> List<u8> fails Problem {
   claim if succeeds { meaning(result, component) == meaning(input, component) }
 
   // An escaped slash stays escaped, and a slash stays a slash.
-  claim if succeeds and component is :path { result.count_of('/') == input.count_of('/') }
+  claim if succeeds and component is :path { result.count_of('/') == input.count_of('/') } by {
+    meaning_keeps_slashes(input)
+    if succeeds { meaning_keeps_slashes(result) }
+  }
+
   claim if succeeds and component is :path { begin_alike(result, input) }
 
   var out = List<u8>(), at = 0
@@ -56,7 +60,6 @@ pub fn tidy(input: [u8], component: Component) -> List<u8> fails Problem {
 
     invariant if is_tidy(input, component) { out == input[..at] and not is_in_escape(input, at) }
     invariant meaning(out, component) + meaning(input[at..], component) == meaning(input, component)
-    invariant if component is :path { out.count_of('/') == input[..at].count_of('/') }
     invariant if component is :path { begin_alike(out, input[..at]) }
 
     spec before = out
@@ -168,6 +171,18 @@ pub proof fn tidy_texts_join(a: [u8], b: [u8], component: Component) {
   if a.size > 0 {
     step = if a[0] == '%' { 3 } else { 1 }
     tidy_texts_join(a[step..], b, component)
+  }
+}
+
+// So two paths that mean the same have the same number of slashes.
+proof fn meaning_keeps_slashes(path: [u8]) {
+  decreases path.size
+
+  claim meaning(path, :path).count_of(rfc.slash) == path.count_of('/')
+
+  if path.size > 0 {
+    is_escape = path[0] == '%' and rfc.has_two_digits_after(path, 0)
+    meaning_keeps_slashes(path[if is_escape { 3 } else { 1 }..])
   }
 }
 
