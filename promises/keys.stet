@@ -71,7 +71,7 @@ pub proof fn a_host_with_no_rules_keeps_its_pages(text: [u8], url: Url) {
   if parse_rules(text) returns rules and url.authority is some(server) {
     site = rules.site(server.host)
     site_rules.a_site_has_the_rules_in_the_text(rules, lines, server.host, [])
-    prove every name: List<u8> { not (site.names_session(name) or site.names_index(name)) } by {
+    prove every name: List<u8> { not (site.is_session_spec(name) or site.is_index_spec(name)) } by {
       site_rules.a_site_has_the_rules_in_the_text(rules, lines, server.host, name)
     }
 

@@ -47,14 +47,18 @@ pub fn query(text: [u8], site: Site) -> List<u8>? {
   if kept.is_empty() { none } else { kept.join("&") }
 }
 
-// Some sites also separate parameters with `;`, and there the others in the pair would go too.
+// Returns whether the `drop` rules remove this parameter. Some sites also separate parameters with
+// `;`, and there the others in the pair would go too, so only `drop *` removes such a pair.
 fn is_dropped(pair: [u8], site: Site) -> Bool {
-  if pair.has(';') { site.drops_everything() } else { site.drops(name(pair)) }
+  claim result == is_dropped_spec(pair, site)
+
+  if pair.has(';') { site.has_lone_star() } else { site.drop_matches(name(pair)) }
 }
 
 fn name(pair: [u8]) -> [u8] { pair.cut('=').0 }
 
-// The rest of this file is only for the proofs.
+// The rest of this file is only for the proofs. A name that ends in `_spec` checks the function
+// that has the rest of that name.
 
 spec fn name_of(pair: [u8]) -> [u8] { pair[..pair.find_or_end('=')] }
 
@@ -62,7 +66,7 @@ spec fn is_dot_segment(segment: [u8]) -> Bool { segment == "." or segment == "..
 
 spec fn kept_pieces(segment: [u8], site: Site) -> [[u8]] {
   pieces = segment.parts(';')
-  [pieces[0]] + pieces[1..].filter(piece => not site.names_session(name_of(piece)))
+  [pieces[0]] + pieces[1..].filter(piece => not site.is_session_spec(name_of(piece)))
 }
 
 spec fn kept_of_segment(segment: [u8], site: Site) -> [u8] {
@@ -74,15 +78,15 @@ spec fn kept_of_segment(segment: [u8], site: Site) -> [u8] {
 pub spec fn kept_segments(text: [u8], site: Site) -> [[u8]] {
   segments = text.parts('/').map(segment => kept_of_segment(segment, site))
   last = segments.size - 1
-  if site.names_index(segments[last]) { segments.with_item_at(last, []) } else { segments }
+  if site.is_index_spec(segments[last]) { segments.with_item_at(last, []) } else { segments }
 }
 
 pub spec fn kept_parameters(text: [u8], site: Site) -> [[u8]] {
-  text.parts('&').filter(pair => pair.size > 0 and not is_left_out(pair, site))
+  text.parts('&').filter(pair => pair.size > 0 and not is_dropped_spec(pair, site))
 }
 
-spec fn is_left_out(pair: [u8], site: Site) -> Bool {
-  if pair.has(';') { site.names_lone_star() } else { site.names_dropped(name_of(pair)) }
+spec fn is_dropped_spec(pair: [u8], site: Site) -> Bool {
+  if pair.has(';') { site.has_lone_star_spec() } else { site.drop_matches_spec(name_of(pair)) }
 }
 
 spec fn is_named_before(a: [u8], b: [u8]) -> Bool { name_of(a).less(name_of(b)) }

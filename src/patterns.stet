@@ -42,18 +42,26 @@ fn Patterns.add(edit self, pattern: [u8]) {
 pub fn Patterns.is_empty(self) -> Bool { @whole.is_empty() and @prefixes.is_empty() }
 
 pub fn Patterns.matches(self, name: [u8]) -> Bool {
-  claim result == @covers(name)
+  claim result == @matches_spec(name)
 
   @whole.has(name) or @prefix_sizes.any(size => size <= name.size and @prefixes.has(name[..size]))
 }
 
 // Returns whether one of the patterns is `*` alone.
-pub fn Patterns.matches_everything(self) -> Bool { @prefixes.has("".bytes) }
+pub fn Patterns.has_lone_star(self) -> Bool {
+  claim result == @has("*")
 
-pub spec fn Patterns.covers(self, name: [u8]) -> Bool {
+  @prefixes.has("".bytes)
+}
+
+// The rest of this file is only for the proofs. A name that ends in `_spec` checks the function
+// that has the rest of that name.
+
+pub spec fn Patterns.matches_spec(self, name: [u8]) -> Bool {
   @whole.has(name) or any prefix in @prefixes { name.starts_with(prefix) }
 }
 
+// Whether this very pattern was added, with any final `*`.
 pub spec fn Patterns.has(self, pattern: [u8]) -> Bool {
   if pattern.ends_with("*") {
     @prefixes.has(pattern[..pattern.size - 1])
@@ -62,10 +70,10 @@ pub spec fn Patterns.has(self, pattern: [u8]) -> Bool {
   }
 }
 
-pub proof fn covers_what_it_has(patterns: Patterns, name: List<u8>) {
+pub proof fn matches_what_it_has(patterns: Patterns, name: List<u8>) {
   require name.size <= max_list_size
 
-  claim patterns.covers(name)
+  claim patterns.matches_spec(name)
     == any pattern: List<u8> { patterns.has(pattern) and rule_text.matches(pattern, name) }
   claim patterns.is_empty() == every pattern: List<u8> { not patterns.has(pattern) }
 

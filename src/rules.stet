@@ -185,48 +185,58 @@ pub fn Rules.site(self, host: [u8]) -> Site {
 pub fn Site.is_secure(self) -> Bool { @everywhere.is_secure or @own.is_secure }
 
 pub fn Site.is_session(self, name: [u8]) -> Bool {
+  claim result == @is_session_spec(name)
+
   @everywhere.sessions.has(name) or @own.sessions.has(name)
 }
 
 pub fn Site.is_index(self, segment: [u8]) -> Bool {
+  claim result == @is_index_spec(segment)
+
   @everywhere.indexes.has(segment) or @own.indexes.has(segment)
 }
 
 pub fn Site.has_drops(self) -> Bool { not (@everywhere.drops.is_empty() and @own.drops.is_empty()) }
 
-pub fn Site.drops(self, name: [u8]) -> Bool {
-  claim result == @names_dropped(name)
+// Returns whether a name after `drop` matches this one. That alone doesn't say whether a parameter
+// is dropped, which `is_dropped` in keys.stet decides.
+pub fn Site.drop_matches(self, name: [u8]) -> Bool {
+  claim result == @drop_matches_spec(name)
 
   @everywhere.drops.matches(name) or @own.drops.matches(name)
 }
 
-pub fn Site.drops_everything(self) -> Bool {
-  claim result == @names_lone_star()
+// Returns whether one of the names after `drop` is `*` alone.
+pub fn Site.has_lone_star(self) -> Bool {
+  claim result == @has_lone_star_spec()
 
-  @everywhere.drops.matches_everything() or @own.drops.matches_everything()
+  @everywhere.drops.has_lone_star() or @own.drops.has_lone_star()
 }
 
 pub fn Site.sorts(self) -> Bool { @everywhere.sorts or @own.sorts }
 
-// The rest of this file is only for the proofs.
+// The rest of this file is only for the proofs. A name that ends in `_spec` checks the function
+// that has the rest of that name.
 
-pub spec fn Site.names_session(self, name: [u8]) -> Bool {
+pub spec fn Site.is_session_spec(self, name: [u8]) -> Bool {
   @everywhere.sessions.has(name) or @own.sessions.has(name)
 }
 
-pub spec fn Site.names_index(self, name: [u8]) -> Bool {
+pub spec fn Site.is_index_spec(self, name: [u8]) -> Bool {
   @everywhere.indexes.has(name) or @own.indexes.has(name)
 }
 
-pub spec fn Site.names_dropped(self, name: [u8]) -> Bool {
-  @everywhere.drops.covers(name) or @own.drops.covers(name)
+pub spec fn Site.drop_matches_spec(self, name: [u8]) -> Bool {
+  @everywhere.drops.matches_spec(name) or @own.drops.matches_spec(name)
 }
 
-pub spec fn Site.names_lone_star(self) -> Bool { @everywhere.drops.has("*") or @own.drops.has("*") }
+pub spec fn Site.has_lone_star_spec(self) -> Bool {
+  @everywhere.drops.has("*") or @own.drops.has("*")
+}
 
 pub spec fn Site.has_no_rules(self) -> Bool {
   not (@is_secure() or @sorts() or @has_drops())
-    and every name: List<u8> { not (@names_session(name) or @names_index(name)) }
+    and every name: List<u8> { not (@is_session_spec(name) or @is_index_spec(name)) }
 }
 
 pub spec fn Rules.lists_together(self, a: [u8], b: [u8]) -> Bool {
@@ -295,12 +305,12 @@ pub proof fn a_site_has_the_rules_in_the_text(
 
   claim site.is_secure() == rule_text.applies(:secure, meant, lines)
   claim site.sorts() == rule_text.applies(:sort, meant, lines)
-  claim site.names_session(name) == rule_text.applies(:session(name), meant, lines)
-  claim site.names_index(name) == rule_text.applies(:index(name), meant, lines)
-  claim site.names_lone_star() == rule_text.applies(:drop("*"), meant, lines)
+  claim site.is_session_spec(name) == rule_text.applies(:session(name), meant, lines)
+  claim site.is_index_spec(name) == rule_text.applies(:index(name), meant, lines)
+  claim site.has_lone_star_spec() == rule_text.applies(:drop("*"), meant, lines)
   claim site.has_drops()
     == any dropped: List<u8> { rule_text.applies(:drop(dropped), meant, lines) }
-  claim site.names_dropped(name) == any dropped: List<u8> {
+  claim site.drop_matches_spec(name) == any dropped: List<u8> {
     rule_text.applies(:drop(dropped), meant, lines) and rule_text.matches(dropped, name)
   }
 
@@ -316,6 +326,6 @@ pub proof fn a_site_has_the_rules_in_the_text(
       == rule_text.applies(:drop(dropped), meant, lines)
   }
 
-  patterns.covers_what_it_has(site.everywhere.drops, name)
-  patterns.covers_what_it_has(site.own.drops, name)
+  patterns.matches_what_it_has(site.everywhere.drops, name)
+  patterns.matches_what_it_has(site.own.drops, name)
 }

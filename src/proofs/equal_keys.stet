@@ -5,7 +5,7 @@ proof fn segment_is_its_own_key(segment: [u8], site: Site) {
 
   kept = kept_pieces(segment, site)
   pieces_read_back(segment, site)
-  filter_all(kept[1..], piece => not site.names_session(name_of(piece)))
+  filter_all(kept[1..], piece => not site.is_session_spec(name_of(piece)))
 }
 
 pub proof fn path_is_its_own_key(text: [u8], site: Site) {
