@@ -4,6 +4,7 @@
 import addr
 import url as other
 import /links
+import /src/problem { Problem }
 
 // Random text seldom has any structure, so links are put together from these.
 table Piece       | text: Str {
@@ -78,6 +79,13 @@ fn has_unclear_host(address: Str) -> Bool {
   not label.is_empty() and label.bytes.all(byte => byte.is_digit()) and addr.parse(host) is none
 }
 
+// Returns why a link that `url` takes to the target should be refused here, if it should be.
+fn expected_problem(link: Str, target: Str) -> Problem? {
+  if has_broken_escape(link) { return :bad_escape }
+  if lacks_host(target) { return :no_host }
+  if has_unclear_host(target) { :unclear_address } else { none }
+}
+
 test "a normal form is a valid URL, and is its own normal form" (
   start: Start,
   pieces: List<Piece>,
@@ -91,12 +99,8 @@ test "a normal form is a valid URL, and is its own normal form" (
 test "what another parser accepts is accepted" (start: Start, pieces: List<Piece>) {
   address = start.text + joined(pieces)
   if other.parse(with_unknown_scheme(address)) is none { return }
-  if has_broken_escape(address) {
-    expect links.parse(address) fails :bad_escape
-  } else if lacks_host(address) {
-    expect links.parse(address) fails :no_host
-  } else if has_unclear_host(address) {
-    expect links.parse(address) fails :unclear_address
+  if expected_problem(address, address) is some(problem) {
+    expect links.parse(address) fails problem
   } else {
     expect links.parse(address) succeeds
   }
@@ -117,12 +121,8 @@ test "another parser finds the same parts in a normal form" (start: Start, piece
 test "another resolver reaches the same URL" (base: List<Piece>, link: List<Piece>) {
   page = links.parse("http://h/" + joined(base)) catch _ { return }
   theirs = other.resolve(ascii(page.text()), joined(link)) else return
-  if has_broken_escape(joined(link)) {
-    expect page.resolve(joined(link)) fails :bad_escape
-  } else if lacks_host(theirs) {
-    expect page.resolve(joined(link)) fails :no_host
-  } else if has_unclear_host(theirs) {
-    expect page.resolve(joined(link)) fails :unclear_address
+  if expected_problem(joined(link), theirs) is some(problem) {
+    expect page.resolve(joined(link)) fails problem
   } else {
     expect page.resolve(joined(link)).text() == links.normalize(theirs)
   }
