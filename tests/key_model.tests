@@ -32,8 +32,8 @@ type Section { hosts: List<Host>, rules: List<Rule> }
 // A piece of a parameter or of a segment. With no name and no value, it's empty.
 type Pair { name: Name?, value: u8? }
 
-// What's between two `&` signs. The other pair follows a `;`.
-type Parameter { first: Pair, other: Pair? }
+// What's between two `&` signs. The second pair follows a `;`.
+type Parameter { first: Pair, second: Pair? }
 type Segment { first: Name?, pieces: List<Pair> }
 
 type Address {
@@ -54,19 +54,19 @@ fn Pair.normal(self) -> Text { @normal_name() + @ending() }
 fn Pair.written(self) -> Text { (@name?.written else "") + @ending() }
 
 fn Parameter.normal_name(self) -> Text {
-  if @first.value is none and @other is some(other) {
-    "{@first.normal_name()};{other.normal_name()}"
+  if @first.value is none and @second is some(second) {
+    "{@first.normal_name()};{second.normal_name()}"
   } else {
     @first.normal_name()
   }
 }
 
 fn Parameter.normal(self) -> Text {
-  @first.normal() + (@other.map(other => ";{other.normal()}") else "")
+  @first.normal() + (@second.map(second => ";{second.normal()}") else "")
 }
 
 fn Parameter.written(self) -> Text {
-  @first.written() + (@other.map(other => ";{other.written()}") else "")
+  @first.written() + (@second.map(second => ";{second.written()}") else "")
 }
 
 fn Segment.normal(self) -> Text {
@@ -77,33 +77,42 @@ fn Segment.written(self) -> Text {
   (@first?.written else "") + @pieces.map(piece => ";{piece.written()}").join("")
 }
 
+fn normal_query(parameters: [Parameter]) -> Text {
+  "?" + parameters.map(parameter => parameter.normal()).join("&")
+}
+
+fn written_query(parameters: [Parameter]) -> Text {
+  "?" + parameters.map(parameter => parameter.written()).join("&")
+}
+
 fn Address.port(self) -> Str {
   if @has_port { ":81" } else { "" }
 }
 
 fn Address.written(self) -> Text {
   path = @path.map(segment => segment.written()).join("/")
-  query = @query.map(pairs => "?" + pairs.map(pair => pair.written()).join("&")) else ""
+  query = @query.map(parameters => written_query(parameters)) else ""
   "{if @is_https { "https" } else { "http" }}://ann@{@host.written}{@port()}/{path}{query}#top"
 }
 
+// No generated URL has the name `unused`. It's there so that some lines have several names.
 fn Rule.line(self) -> Text {
   match self {
     :secure => "secure\n"
     :sort => " sort\r\n"
     :session(name) => "session\t{name.written}\n"
-    :index(name) => "index other {name.written}\n\n"
-    :drop(name) => "drop {name.written} other\n# why\n"
+    :index(name) => "index unused {name.written}\n\n"
+    :drop(name) => "drop {name.written} unused\n# why\n"
   }
 }
 
-fn Rule.drops(self, pair: Parameter) -> Bool {
+fn Rule.drops(self, parameter: Parameter) -> Bool {
   :drop(name) = self else return false
-  if pair.other is not none { return name is :star }
+  if parameter.second is not none { return name is :star }
   match name {
     :star => true
-    :a_star => pair.normal_name().starts_with("a")
-    else => pair.normal_name() == name.normal
+    :a_star => parameter.normal_name().starts_with("a")
+    else => parameter.normal_name() == name.normal
   }
 }
 
@@ -133,19 +142,18 @@ fn model_path(segments: [Segment], rules: [Rule]) -> Text {
   path
 }
 
-fn model_query(pairs: [Parameter], rules: [Rule]) -> Text {
-  if not rules.any(rule => rule is :sort | :drop(_)) {
-    return "?" + pairs.map(pair => pair.normal()).join("&")
-  }
+fn model_query(parameters: [Parameter], rules: [Rule]) -> Text {
+  if not rules.any(rule => rule is :sort | :drop(_)) { return normal_query(parameters) }
 
   var kept = List<Parameter>()
-  for pair in pairs {
-    if pair.normal().is_empty() or rules.any(rule => rule.drops(pair)) { continue }
-    later = kept.find_where(other => rules.has(:sort) and other.normal_name() > pair.normal_name())
-    kept.insert(later else kept.size, pair)
+  for parameter in parameters {
+    if parameter.normal().is_empty() or rules.any(rule => rule.drops(parameter)) { continue }
+    name = parameter.normal_name()
+    later = kept.find_where(placed => rules.has(:sort) and placed.normal_name() > name)
+    kept.insert(later else kept.size, parameter)
   }
 
-  if kept.is_empty() { "" } else { "?" + kept.map(pair => pair.normal()).join("&") }
+  if kept.is_empty() { "" } else { normal_query(kept) }
 }
 
 test "a key is the model's, is a normal form, and is its own key" (
@@ -168,7 +176,7 @@ test "a key is the model's, is a normal form, and is its own key" (
   for address in addresses {
     var rules: List<Rule> = copy everywhere, host = address.host
     for section in written {
-      if not section.hosts.any(other => other.normal == address.host.normal) { continue }
+      if not section.hosts.any(named => named.normal == address.host.normal) { continue }
       rules.extend(section.rules)
       host = section.hosts[0]
     }
