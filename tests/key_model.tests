@@ -28,6 +28,7 @@ table Host | written: Str | normal: Str {
 type Rule = secure | sort | session(Name) | index(Name) | drop(Name)
 type FewRules = List<Rule> where it.size <= 3  // More for every host would hide a section's own.
 type Section { hosts: List<Host>, rules: List<Rule> }
+type RuleFile { everywhere: FewRules, sections: List<Section> }
 
 // A piece of a parameter or of a segment. With no name and no value, it's empty.
 type Pair { name: Name?, value: u8? }
@@ -43,6 +44,8 @@ type Address {
   path: List<Segment>,
   query: List<Parameter>?,
 }
+
+// How a URL is written, and its normal form.
 
 fn Pair.normal_name(self) -> Str { @name?.normal else "" }
 
@@ -95,6 +98,8 @@ fn Address.written(self) -> Text {
   "{if @is_https { "https" } else { "http" }}://ann@{@host.written}{@port()}/{path}{query}#top"
 }
 
+// How the rules are written.
+
 // No generated URL has the name `unused`. It's there so that some lines have several names.
 fn Rule.line(self) -> Text {
   match self {
@@ -104,6 +109,42 @@ fn Rule.line(self) -> Text {
     :index(name) => "index unused {name.written}\n\n"
     :drop(name) => "drop {name.written} unused\n# why\n"
   }
+}
+
+// A host can only be listed once, so its later mentions go, and so does a section left with none.
+fn RuleFile.without_repeated_hosts(self) -> RuleFile {
+  var listed = Set<Text>(), sections = List<Section>()
+  for section in @sections {
+    hosts = section.hosts.filter(host => listed.add(host.normal))
+    if not hosts.is_empty() { sections.push(Section { ..section, hosts }) }
+  }
+
+  RuleFile { ..self, sections }
+}
+
+fn RuleFile.written(self) -> Text {
+  var text = @everywhere.map(rule => rule.line()).join("")
+  for section in @sections {
+    text.add("site {section.hosts.map(host => host.written).join(" ")}\n")
+    for rule in section.rules { text.add(rule.line()) }
+  }
+
+  text
+}
+
+// The model.
+
+// The rules that apply to a host, and the host that its keys have.
+type Site { host: Host, rules: List<Rule> }
+
+fn RuleFile.site(self, host: Host) -> Site {
+  for section in @sections {
+    if section.hosts.any(named => named.normal == host.normal) {
+      return Site { host: section.hosts[0], rules: @everywhere + section.rules }
+    }
+  }
+
+  Site { host, rules: @everywhere }
 }
 
 fn Rule.drops(self, parameter: Parameter) -> Bool {
@@ -156,38 +197,24 @@ fn model_query(parameters: [Parameter], rules: [Rule]) -> Text {
   if kept.is_empty() { "" } else { normal_query(kept) }
 }
 
+fn model_key(address: Address, site: Site) -> Text {
+  is_https = address.is_https or (site.rules.has(:secure) and not address.has_port)
+  origin = "{if is_https { "https" } else { "http" }}://ann@{site.host.normal}{address.port()}"
+  query = address.query.map(parameters => model_query(parameters, site.rules)) else ""
+  origin + model_path(address.path, site.rules) + query
+}
+
 test "a key is the model's, is a normal form, and is its own key" (
   everywhere: FewRules,
   sections: List<Section>,
   addresses: List<Address>,
 ) {
-  // A host can only be listed once.
-  var text = everywhere.map(rule => rule.line()).join("")
-  var listed = Set<Text>(), written = List<Section>()
-  for section in sections {
-    hosts = section.hosts.filter(host => listed.add(host.normal))
-    if hosts.is_empty() { continue }
-    text.add("site {hosts.map(host => host.written).join(" ")}\n")
-    for rule in section.rules { text.add(rule.line()) }
-    written.push(Section { ..section, hosts })
-  }
-
-  parsed = links.parse_rules(each("", "\u{feff}") + text)
+  file = RuleFile { everywhere, sections }.without_repeated_hosts()
+  rules = links.parse_rules(each("", "\u{feff}") + file.written())
   for address in addresses {
-    var rules: List<Rule> = copy everywhere, host = address.host
-    for section in written {
-      if not section.hosts.any(named => named.normal == address.host.normal) { continue }
-      rules.extend(section.rules)
-      host = section.hosts[0]
-    }
-
-    is_https = address.is_https or (rules.has(:secure) and not address.has_port)
-    origin = "{if is_https { "https" } else { "http" }}://ann@{host.normal}{address.port()}"
-    query = address.query.map(pairs => model_query(pairs, rules)) else ""
-
-    key = links.parse(address.written()).key(parsed)
-    expect key.utf8_lossy() == origin + model_path(address.path, rules) + query
+    key = links.parse(address.written()).key(rules)
+    expect key.utf8_lossy() == model_key(address, file.site(address.host))
     expect links.normalize(key) == key
-    expect links.parse(key).key(parsed) == key
+    expect links.parse(key).key(rules) == key
   }
 }
