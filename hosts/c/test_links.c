@@ -42,6 +42,7 @@ static void test_problems(void) {
   expect_refused(bytes("http://ann@[::g]"), links_Problem_bad_address);
   expect_refused(bytes("http://ann@h:65536"), links_Problem_bad_port);
   expect_refused(bytes("http://ann@:81/other?q#f"), links_Problem_no_host);
+  expect_refused(bytes("http://./"), links_Problem_no_host);
   expect_refused(bytes("http://ann@127.1:81/a?q#f"), links_Problem_unclear_address);
 }
 
@@ -78,28 +79,26 @@ static void test_parts(void) {
   links_drop_Url(&url);
 }
 
-static void test_absent_parts_and_ipv4(void) {
+static void test_absent_parts(void) {
   links_Url url = ok(links_parse(bytes("mailto:")));
   links_Parts parts = links_Url_parts(&url);
   assert(!parts.userinfo.is_some && !parts.host.is_some && !parts.port.is_some);
   assert(parts.path.size == 0 && !parts.query.is_some && !parts.fragment.is_some);
   links_drop_Url(&url);
+}
 
-  url = ok(links_parse(bytes("http://192.0.2.7")));
-  parts = links_Url_parts(&url);
-  assert(parts.host.is_some && parts.host.value.kind.kind == links_HostKind_ipv4);
-  assert(memcmp(parts.host.value.kind.ipv4.data, (uint8_t[]){192, 0, 2, 7}, 4) == 0);
+static void expect_ipv4(const char *address, const char *host, const uint8_t expected[4]) {
+  links_Url url = ok(links_parse(bytes(address)));
+  links_Parts parts = links_Url_parts(&url);
+  assert(parts.host.is_some && equals(parts.host.value.text, host));
+  assert(parts.host.value.kind.kind == links_HostKind_ipv4);
+  assert(memcmp(parts.host.value.kind.ipv4.data, expected, 4) == 0);
   links_drop_Url(&url);
 }
 
-static void test_final_dot(void) {
-  links_Url url = ok(links_parse(bytes("http://127.0.0.1.:8080/")));
-  links_Parts parts = links_Url_parts(&url);
-  assert(parts.host.is_some && equals(parts.host.value.text, "127.0.0.1"));
-  assert(parts.host.value.kind.kind == links_HostKind_ipv4);
-  assert(memcmp(parts.host.value.kind.ipv4.data, (uint8_t[]){127, 0, 0, 1}, 4) == 0);
-  links_drop_Url(&url);
-  expect_refused(bytes("http://./"), links_Problem_no_host);
+static void test_ipv4(void) {
+  expect_ipv4("http://192.0.2.7", "192.0.2.7", (uint8_t[]){192, 0, 2, 7});
+  expect_ipv4("http://127.0.0.1.:8080/", "127.0.0.1", (uint8_t[]){127, 0, 0, 1});
 }
 
 static char *append(char *end, const char *text, size_t times) {
@@ -137,6 +136,13 @@ static void test_long_page(void) {
   free(address);
 }
 
+static void run_in_several_threads(void *(*work)(void *), void *shared) {
+  enum { THREADS = 4 };
+  pthread_t threads[THREADS];
+  for (int i = 0; i < THREADS; i++) assert(pthread_create(&threads[i], NULL, work, shared) == 0);
+  for (int i = 0; i < THREADS; i++) assert(pthread_join(threads[i], NULL) == 0);
+}
+
 static void *follow_links(void *page) {
   for (int round = 0; round < 2000; round++) {
     links_Url target = ok(links_Url_resolve(page, bytes("/docs/./b/%63#top")));
@@ -149,11 +155,8 @@ static void *follow_links(void *page) {
 }
 
 static void test_threads_share_a_page(void) {
-  enum { THREADS = 4 };
   links_Url page = ok(links_parse(bytes("http://h/docs/a/index.html")));
-  pthread_t threads[THREADS];
-  for (int i = 0; i < THREADS; i++) assert(pthread_create(&threads[i], NULL, follow_links, &page) == 0);
-  for (int i = 0; i < THREADS; i++) assert(pthread_join(threads[i], NULL) == 0);
+  run_in_several_threads(follow_links, &page);
   links_drop_Url(&page);
 }
 
@@ -197,11 +200,8 @@ static void *ask_for_keys(void *rules) {
 }
 
 static void test_threads_share_rules(void) {
-  enum { THREADS = 4 };
   links_Rules rules = accepted(bytes(EACH_RULE));
-  pthread_t threads[THREADS];
-  for (int i = 0; i < THREADS; i++) assert(pthread_create(&threads[i], NULL, ask_for_keys, &rules) == 0);
-  for (int i = 0; i < THREADS; i++) assert(pthread_join(threads[i], NULL) == 0);
+  run_in_several_threads(ask_for_keys, &rules);
   links_drop_Rules(&rules);
 }
 
@@ -267,8 +267,8 @@ int main(void) {
   test_normal_form();
   test_problems();
   test_parts();
-  test_absent_parts_and_ipv4();
-  test_final_dot();
+  test_absent_parts();
+  test_ipv4();
   test_long_page();
   test_threads_share_a_page();
   test_keys();
