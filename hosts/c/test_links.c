@@ -263,6 +263,16 @@ static void test_each_allocation_may_fail(void) {
   assert(allowed > 0);
 }
 
+// README.md tells a caller to free a value with the heap that it was made with.
+static void test_freeing_with_a_heap(void) {
+  links_Heap heap = {0};
+  links_UrlOrProblem url;
+  assert(links_TRY(&heap, url = links_parse(bytes("http://h/a?q"))) == links_RETURNED);
+  assert(url.kind == links_UrlOrProblem_ok && heap.size > 0);
+  assert(links_TRY(&heap, links_drop_Url(&url.ok)) == links_RETURNED);
+  assert(heap.size == 0);
+}
+
 int main(void) {
   test_normal_form();
   test_problems();
@@ -275,4 +285,5 @@ int main(void) {
   test_threads_share_rules();
   test_long_link_under_many_rules();
   test_each_allocation_may_fail();
+  test_freeing_with_a_heap();
 }
