@@ -2,22 +2,41 @@
 # Builds the library for C, and runs the C tests and the sample caller. It runs in the package's folder.
 set -eu
 
-work=$(mktemp -d)
-trap 'rm -rf "$work"' EXIT
+# Names the check that follows. The script stops at the first command that fails, and gives this name.
+check() { current_check=$1; }
 
+finish() {
+  if [ $? != 0 ]; then printf 'FAILED: %s\n' "$current_check" >&2; fi
+  rm -rf "$work"
+}
+
+# Runs a command, which has to exit with the given status. What it prints goes to `out` and `errors`.
+exits_with() {
+  expected_status=$1 status=0
+  shift
+  "$@" >out 2>errors || status=$?
+  if [ "$status" = "$expected_status" ]; then return 0; fi
+  head -c 2000 errors >&2
+  echo "'$*' exited with $status, and not $expected_status" >&2
+  return 1
+}
+
+work=$(mktemp -d)
+trap finish EXIT
+
+check 'the library and the C programs build'
 stet build --lib c links.stet -o "$work"
 for program in test_links resolve; do
   cc -O2 -Wall -Wextra -Werror -iquote "$work" "hosts/c/$program.c" "$work/liblinks.a" -pthread -o "$work/$program"
 done
 cd "$work"
 
-timeout 30 ./test_links
+check 'the C tests pass'
+exits_with 0 timeout 30 ./test_links
 
-# A bad link is reported, and the ones after it are still resolved.
-status=0
+check 'a bad link is reported, and the ones after it are still resolved'
 printf '%s\n' 'HTTP://Example.com:80/docs/./b.html#top' '100%' '' '../%7eann/a b' 'b.html#100%' |
-  ./resolve http://example.com/docs/a.html >out 2>errors || status=$?
-test "$status" = 1
+  exits_with 1 ./resolve http://example.com/docs/a.html
 printf '%s\t%s\n' \
   http://example.com/docs/b.html 'b.html#top' \
   http://example.com/docs/a.html '' \
@@ -25,9 +44,8 @@ printf '%s\t%s\n' \
   http://example.com/docs/b.html 'b.html#100%25' | diff - out
 echo "line 2: a % isn't followed by two hex digits" | diff - errors
 
-status=0
-./resolve example.com </dev/null 2>errors || status=$?
-test "$status" = 2
+check 'a page with no scheme is refused'
+exits_with 2 ./resolve example.com </dev/null
 echo 'page: the address has no scheme' | diff - errors
 
 # On a page of any scheme, a link of any shape gets a row just if its target has a web scheme, or
@@ -48,47 +66,49 @@ for page in $schemes; do
   if [ "$page" = file ]; then allowed="$web file"; fi
   pattern="^($(echo "$allowed" | tr ' ' '|')) "
   for rules in '' /dev/null; do
-    cut -d ' ' -f 2 cases | ./resolve "$page://h/d/a" $rules >out 2>errors
+    check "only pages to fetch get a row, with the page's scheme $page and the rules ${rules:-left out}"
+    cut -d ' ' -f 2 cases | exits_with 0 ./resolve "$page://h/d/a" $rules
     grep -E "$pattern" cases | cut -d ' ' -f 1 >expected
     cut -d : -f 1 out | diff expected -
     grep -Env "$pattern" cases | sed 's/:.*/: not a page to fetch/; s/^/line /' | diff - errors
   done
 done
 
-# A link that isn't to a page gets no row, and doesn't change the exit status.
+check "a link that isn't to a page gets no row, and doesn't change the exit status"
 printf '%s\n' mailto:ann@127.0.0.1:8080 a localhost:8080/admin file:///docs/b |
-  ./resolve http://h/d/ >out 2>errors
+  exits_with 0 ./resolve http://h/d/
 printf 'http://h/d/a\ta\n' | diff - out
 printf 'line %s: not a page to fetch\n' 1 3 4 | diff - errors
 
-echo b | ./resolve file:///docs/a >out
+check 'a file may lead to a file'
+echo b | exits_with 0 ./resolve file:///docs/a
 printf 'file:///docs/b\tb\n' | diff - out
 
-status=0
-printf '%s\n' //127.1/ mailto:ann@h | ./resolve http://h/ >out 2>errors || status=$?
-test "$status" = 1
-test ! -s out
+check "a refused link still fails the run, with a later one that isn't to a page"
+printf '%s\n' //127.1/ mailto:ann@h | exits_with 1 ./resolve http://h/
+diff /dev/null out
 printf '%s\n' \
   "line 1: the host ends in a number but isn't a plain IPv4 address" \
   'line 2: not a page to fetch' | diff - errors
 
-# Whatever the input begins with, a byte order mark before it changes no row, message or status.
 mark=$(printf '\357\273\277')
 answer() { printf '%s%b' "$1" "$2" | ./resolve http://h/d/ 2>&1 || echo "status $?"; }
 for link in '' a ' a' https://g/a //g /a ../a '?q' '#f' mailto:ann@h 100% //127.1 '\0357\0273'; do
   for rest in '' '\n' '\r\nb\n'; do
+    check "a byte order mark before '$link$rest' changes no row, message or status"
     answer '' "$link$rest" >expected
     answer "$mark" "$link$rest" | diff expected -
   done
 done
 
-# Only one mark is ignored, and only at the very start.
-printf '%s\n' "${mark}a" "${mark}a" | ./resolve http://h/d/ >out
+check 'only one byte order mark is ignored, and only at the very start'
+printf '%s\n' "${mark}a" "${mark}a" | exits_with 0 ./resolve http://h/d/
 printf 'http://h/d/%s\t%s\n' a a %EF%BB%BFa %EF%BB%BFa | diff - out
-echo "$mark${mark}a" | ./resolve http://h/d/ >out
+echo "$mark${mark}a" | exits_with 0 ./resolve http://h/d/
 printf 'http://h/d/%s\t%s\n' %EF%BB%BFa %EF%BB%BFa | diff - out
 
-# Links of several megabytes take well under a second, unless some step has become quadratic.
+# These take well under a second, unless some step has become quadratic.
+check 'links of several megabytes are resolved quickly'
 repeat() { yes "$1" | head -n 1000000 | tr -d '\n'; }
 {
   repeat a/; repeat ../; echo b
@@ -108,21 +128,18 @@ repeat() { yes "$1" | head -n 1000000 | tr -d '\n'; }
   printf 'http://g/\t//g/\n'
   printf 'http://h/\t#'; repeat %25%254; echo
 } >expected
-timeout 30 ./resolve http://h/ <long >out
+exits_with 0 timeout 30 ./resolve http://h/ <long
 cmp expected out
 
-# So do hosts of that size that end in a number.
+check 'hosts of several megabytes that end in a number are refused quickly'
 {
   printf //; repeat 1234; echo
   printf //0x; repeat F%66; echo
   printf //; repeat 127.; echo
 } >long
-status=0
-timeout 30 ./resolve http://h/ <long >out 2>errors || status=$?
-test "$status" = 1
+exits_with 1 timeout 30 ./resolve http://h/ <long
 printf "line %s: the host ends in a number but isn't a plain IPv4 address\n" 1 2 3 | diff - errors
 
-# With a file of rules, each link's key is a third column.
 cat >shop.rules <<'END'
 # every site
 drop utm_* fbclid
@@ -134,21 +151,25 @@ site example.com WWW.Example.com
   drop %73id
   sort
 END
-follow() { echo 'index.html?sid=1#top' | ./resolve http://www.example.com/shop/a.html "$@" >out 2>errors; }
+follow() { echo 'index.html?sid=1#top' | ./resolve http://www.example.com/shop/a.html "$@"; }
 columns=$(printf '%s\t%s' 'http://www.example.com/shop/index.html?sid=1' 'index.html?sid=1#top')
-follow shop.rules
+
+check "with a file of rules, a link's key is a third column"
+exits_with 0 follow shop.rules
 printf '%s\t%s\n' "$columns" https://example.com/shop/ | diff - out
-follow /dev/null
+
+check 'with an empty file of rules, the key is the page'
+exits_with 0 follow /dev/null
 printf '%s\t%s\n' "$columns" 'http://www.example.com/shop/index.html?sid=1' | diff - out
-follow
+
+check 'with no file of rules, there is no third column'
+exits_with 0 follow
 printf '%s\n' "$columns" | diff - out
 
-# If the rules are refused or unreadable, no link is printed.
 expect_stop() {
-  status=0
-  follow "$1" || status=$?
-  test "$status" = 2
-  test ! -s out
+  check "no link is printed if the rules in $1 are refused or unreadable"
+  exits_with 2 follow "$1"
+  diff /dev/null out
   echo "$1: $2" | diff - errors
 }
 printf 'site [::1]\n\nsite [0::1]\nbogus\n' >bad.rules
@@ -158,16 +179,16 @@ expect_stop zero.rules "line 2 isn't a valid rule"
 expect_stop missing.rules "can't read the rules: No such file or directory"
 expect_stop . "can't read the rules: Is a directory"
 
-# A million parameters in falling order.
+check 'a million parameters in falling order are sorted quickly'
 { printf '?'; seq -f 'p%07.0f=1' 1000000 -1 1 | paste -sd '&' -; } >long
 { printf 'https://example.com/?'; seq -f 'p%07.0f=1' 1 1000000 | paste -sd '&' -; } >expected
-timeout 10 ./resolve http://example.com/ shop.rules <long >out
+exits_with 0 timeout 10 ./resolve http://example.com/ shop.rules <long
 cut -f 3 out | cmp expected -
 
-# 200,000 links over 20,000 sections.
+check '200,000 links over 20,000 sections get their keys quickly'
 seq 20000 | sed 's/.*/site h&.example www.h&.example\nsecure\nindex i&.html\ndrop s& utm_*\nsort/' >many.rules
 for round in $(seq 10); do seq 20000; done >numbers
 sed 's|.*|http://www.h&.example/a/i&.html?z=1\&s&=2\&utm_id=3\&s0=4|' numbers >links
 sed 's|.*|https://h&.example/a/?s0=4\&z=1|' numbers >expected
-timeout 10 ./resolve http://h/ many.rules <links >out
+exits_with 0 timeout 10 ./resolve http://h/ many.rules <links
 cut -f 3 out | cmp expected -
