@@ -1,35 +1,7 @@
 #!/bin/sh
-# Builds the library for C, and runs the C tests and the sample caller. It runs in the package's folder.
-set -eu
-
-# Names the check that follows. The script stops at the first command that fails, and gives this name.
-check() { current_check=$1; }
-
-finish() {
-  if [ $? != 0 ]; then printf 'FAILED: %s\n' "$current_check" >&2; fi
-  rm -rf "$work"
-}
-
-# Runs a command, which has to exit with the given status. What it prints goes to `out` and `errors`.
-exits_with() {
-  expected_status=$1 status=0
-  shift
-  "$@" >out 2>errors || status=$?
-  if [ "$status" = "$expected_status" ]; then return 0; fi
-  head -c 2000 errors >&2
-  echo "'$*' exited with $status, and not $expected_status" >&2
-  return 1
-}
-
-work=$(mktemp -d)
-trap finish EXIT
-
-check 'the library and the C programs build'
-stet build --lib c links.stet -o "$work"
-for program in test_links resolve; do
-  cc -O2 -Wall -Wextra -Werror -iquote "$work" "hosts/c/$program.c" "$work/liblinks.a" -pthread -o "$work/$program"
-done
-cd "$work"
+# Runs the C tests, and checks what the small caller prints. Its large inputs are in sizes.sh.
+. test/helpers.sh
+build_and_enter test_links resolve
 
 check 'the C tests pass'
 exits_with 0 timeout 30 ./test_links
@@ -107,50 +79,7 @@ printf 'http://h/d/%s\t%s\n' a a %EF%BB%BFa %EF%BB%BFa | diff - out
 echo "$mark${mark}a" | exits_with 0 ./resolve http://h/d/
 printf 'http://h/d/%s\t%s\n' %EF%BB%BFa %EF%BB%BFa | diff - out
 
-# These take well under a second, unless some step has become quadratic.
-check 'links of several megabytes are resolved quickly'
-repeat() { yes "$1" | head -n 1000000 | tr -d '\n'; }
-{
-  repeat a/; repeat ../; echo b
-  repeat ../; echo b
-  repeat a/; echo b
-  repeat %2f%41; echo
-  printf //; repeat A.; printf :; repeat 0; echo 80
-  printf //g; repeat .%2e; echo
-  printf '#'; repeat %%4; echo
-} >long
-{
-  printf 'http://h/b\tb\n'
-  printf 'http://h/b\tb\n'
-  printf http://h/; repeat a/; printf 'b\t'; repeat a/; echo b
-  printf http://h/; repeat %2FA; printf '\t'; repeat %2FA; echo
-  name=$(repeat a.); printf 'http://%s/\t//%s/\n' "${name%.}" "${name%.}"
-  printf 'http://g/\t//g/\n'
-  printf 'http://h/\t#'; repeat %25%254; echo
-} >expected
-exits_with 0 timeout 30 ./resolve http://h/ <long
-cmp expected out
-
-check 'hosts of several megabytes that end in a number are refused quickly'
-{
-  printf //; repeat 1234; echo
-  printf //0x; repeat F%66; echo
-  printf //; repeat 127.; echo
-} >long
-exits_with 1 timeout 30 ./resolve http://h/ <long
-printf "line %s: the host ends in a number but isn't a plain IPv4 address\n" 1 2 3 | diff - errors
-
-cat >shop.rules <<'END'
-# every site
-drop utm_* fbclid
-
-site example.com WWW.Example.com
-  secure
-  index index.html default.aspx
-  session jsessionid
-  drop %73id
-  sort
-END
+write_shop_rules
 follow() { echo 'index.html?sid=1#top' | ./resolve http://www.example.com/shop/a.html "$@"; }
 columns=$(printf '%s\t%s' 'http://www.example.com/shop/index.html?sid=1' 'index.html?sid=1#top')
 
@@ -178,17 +107,3 @@ printf 'sort\nsecure\0\n' >zero.rules
 expect_stop zero.rules "line 2 isn't a valid rule"
 expect_stop missing.rules "can't read the rules: No such file or directory"
 expect_stop . "can't read the rules: Is a directory"
-
-check 'a million parameters in falling order are sorted quickly'
-{ printf '?'; seq -f 'p%07.0f=1' 1000000 -1 1 | paste -sd '&' -; } >long
-{ printf 'https://example.com/?'; seq -f 'p%07.0f=1' 1 1000000 | paste -sd '&' -; } >expected
-exits_with 0 timeout 10 ./resolve http://example.com/ shop.rules <long
-cut -f 3 out | cmp expected -
-
-check '200,000 links over 20,000 sections get their keys quickly'
-seq 20000 | sed 's/.*/site h&.example www.h&.example\nsecure\nindex i&.html\ndrop s& utm_*\nsort/' >many.rules
-for round in $(seq 10); do seq 20000; done >numbers
-sed 's|.*|http://www.h&.example/a/i&.html?z=1\&s&=2\&utm_id=3\&s0=4|' numbers >links
-sed 's|.*|https://h&.example/a/?s0=4\&z=1|' numbers >expected
-exits_with 0 timeout 10 ./resolve http://h/ many.rules <links
-cut -f 3 out | cmp expected -
