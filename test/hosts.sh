@@ -16,6 +16,18 @@ printf '%s\t%s\n' \
   http://example.com/docs/b.html 'b.html#100%25' | diff - out
 echo "line 2: a % isn't followed by two hex digits" | diff - errors
 
+check 'a line may end in CRLF or in nothing, and a zero byte in one is refused'
+printf 'a\r\nb\0c\r\nd' | exits_with 1 ./resolve http://h/d/
+printf 'http://h/d/%s\t%s\n' a a d d | diff - out
+echo "line 2: there's a control character, or a character that can't be in that part" | diff - errors
+
+for arguments in '' 'http://h/ /dev/null extra'; do
+  check "the usage is shown for the arguments '$arguments'"
+  exits_with 2 ./resolve $arguments </dev/null
+  diff /dev/null out
+  echo 'usage: resolve PAGE [RULES] < LINKS' | diff - errors
+done
+
 check 'a page with no scheme is refused'
 exits_with 2 ./resolve example.com </dev/null
 echo 'page: the address has no scheme' | diff - errors
@@ -95,6 +107,11 @@ check 'with no file of rules, there is no third column'
 exits_with 0 follow
 printf '%s\n' "$columns" | diff - out
 
+check 'a file of rules may have a byte order mark and CRLF'
+printf '%sdrop a\r\nsort\r\n' "$mark" >marked.rules
+echo '?c=1&a=2&b=3' | exits_with 0 ./resolve http://h/d/ marked.rules
+printf '%s\t%s\t%s\n' 'http://h/d/?c=1&a=2&b=3' '?c=1&a=2&b=3' 'http://h/d/?b=3&c=1' | diff - out
+
 expect_stop() {
   check "no link is printed if the rules in $1 are refused or unreadable"
   exits_with 2 follow "$1"
@@ -107,3 +124,9 @@ printf 'sort\nsecure\0\n' >zero.rules
 expect_stop zero.rules "line 2 isn't a valid rule"
 expect_stop missing.rules "can't read the rules: No such file or directory"
 expect_stop . "can't read the rules: Is a directory"
+
+check 'if both the page and the rules are bad, only the page is reported'
+echo bogus >bogus.rules
+echo a | exits_with 2 ./resolve http://127.1/ bogus.rules
+diff /dev/null out
+echo "page: the host ends in a number but isn't a plain IPv4 address" | diff - errors
