@@ -1,52 +1,58 @@
 # links
 
-A library for C that splits URLs into parts, resolves links against a base, and writes a normal
-form or a short relative link, following RFC 3986. It can also give a page one key under its site's
-own rules. It does no fetching.
+This library keeps a link checker from visiting the same page under different spellings. A program in
+C gives it each link, with the address of the page that the link was on. The library works out where
+the link leads, following RFC 3986, and gives back one spelling of that URL, called its normal form.
 
-The normal form has the scheme and host in lower case, no dot segments, one spelling for each escape
-and IPv6 address, at least `/` after a host, and no default port for http, https, ws, wss or ftp.
-NOTES.md says what happens to links that aren't strictly valid.
+It can also split a URL into its parts, write a short link from one page to another, and give a page
+one key under its site's own rules. It does no fetching.
 
-Under those five schemes, a host name means the same without its final dots, and is written without
-them, so `https://example.com./` is `https://example.com/`. A host in brackets or under another
-scheme keeps its dots.
+## Try it
 
-Under the same five, an address whose host is missing, empty or only dots is refused with `no_host`,
-even if it has a user or a port. So is a link that would lead to one, such as `///other/x` on an
-https page. No host is guessed, and the link isn't read as relative, so the RFC's own example
-`http:g` is refused. Other schemes need no host.
-
-Under those five, a host that ends in a number is refused with `unclear_address` unless it's a plain
-IPv4 address, since curl fetches `127.1` and `2130706433` from 127.0.0.1. A host that isn't in brackets
-ends in a number if, tidied and without its final dots, its last label is one or more digits, or `0x`
-and zero or more hex digits. A name can still lead to a private address, as `localhost` and full-width
-digits do. So a checker that has to stay off those must also check the address that it connects to.
-
-**Look at the scheme in the parts before you fetch.** The library accepts links of any scheme.
-`mailto:ann@127.0.0.1:8080` and `localhost:8080/admin` have no host in their parts, yet curl takes
-both to that machine.
-
-## Build it and try it
+These commands build the library, and a small caller in C that uses it. Run them in this folder.
 
     stet release links.stet --lib c -o out
     cc -O2 -iquote out hosts/c/resolve.c out/liblinks.a -pthread -o out/resolve
+
+### Follow a page's links
+
+The small caller takes a page's address as its argument, and reads that page's links, one to a line.
+
     printf '%s\n' 'HTTP://Example.com:80/docs/./b.html#top' '../%7eann/a%2fb' |
       out/resolve http://example.com/docs/a.html
 
-For each link, that small caller prints the page to fetch and a short way to write the link:
+For each link, it prints the page to fetch, a tab, and a short way to write the link.
 
     http://example.com/docs/b.html	b.html#top
     http://example.com/~ann/a%2Fb	/~ann/a%2Fb
 
-It prints a row only if the target has one of the five schemes, or if both it and the page have the
-scheme `file`. For any other target it says `line N: not a page to fetch` on standard error, and goes
-on, with no effect on its exit status. It ignores one byte order mark at the very start of its input.
+### Give two spellings of a page one key
 
-If a second argument names a file of rules (see Keys), it prints each link's key as a third column.
-If that file is unreadable or refused, it says so, prints no links, and exits with 2.
+A site may serve one page under spellings that RFC 3986 can't call the same. A file of rules says
+which they are, and the small caller takes that file as its second argument.
 
-## Call it
+    cat >out/shop.rules <<'END'
+    # every site
+    drop utm_* fbclid
+
+    site example.com www.example.com
+      secure
+      index index.html default.aspx
+      session jsessionid
+      sort
+    END
+    printf '%s\n' 'index.html;jsessionid=A1?page=3&utm_id=4&cat=2' 'https://example.com/shop/?cat=2&page=3' |
+      out/resolve http://www.example.com/shop/ out/shop.rules | cut -f 1,3
+
+Each row now has the link's key as a third column, which `cut` shows here beside the page to fetch.
+The two links have the same key, so a checker needs to visit only one of them.
+
+    http://www.example.com/shop/index.html;jsessionid=A1?page=3&utm_id=4&cat=2	https://example.com/shop/?cat=2&page=3
+    https://example.com/shop/?cat=2&page=3	https://example.com/shop/?cat=2&page=3
+
+### Call it from C
+
+This program follows one link. Save it as out/example.c.
 
 ```c
 #include <stdio.h>
@@ -73,6 +79,13 @@ int main(void) {
 }
 ```
 
+These commands build it and run it, and it prints `https://example.com/~ann/`.
+
+    cc -O2 -iquote out out/example.c out/liblinks.a -pthread -o out/example
+    out/example
+
+These are all of the library's calls.
+
 | Function | Returns | Free it with |
 |-|-|-|
 | `links_parse(address)` | A URL, or a problem | `links_drop_Url` |
@@ -88,28 +101,43 @@ int main(void) {
 | `links_Url_parameters(&url)` | The query's names and values | `links_drop_ParameterList` |
 | `links_describe(problem)` | A message | |
 
-Text is a pointer and a size, with no zero byte after it. Parts, segments and parameters keep their
-escapes, and point into the URL, so don't use them once it's freed. Several threads may use one URL,
-or one `links_Rules`, at once. Running out of memory aborts the process, unless the call is inside
-`links_TRY`. If that was given a heap, everything that was made with the heap is then lost.
+To use keys, read the rules once with `links_parse_rules`, and keep `links_Url_key` in the set of
+visited pages. Go on fetching `links_Url_page`, since the site may not serve the key.
 
-## Keys
+## Rules and limits
 
-A site may serve one page under spellings that RFC 3986 can't call the same. Say which in a text of
-rules, read it once with `links_parse_rules`, and keep `links_Url_key` in the set of visited pages.
-Go on fetching `links_Url_page`, since the site may not serve the key.
+NOTES.md has the finer rules, such as what happens to links that aren't strictly valid.
 
-    # every site
-    drop utm_* fbclid
+### Look at the scheme before you fetch
 
-    site example.com www.example.com
-      secure
-      index index.html default.aspx
-      session jsessionid
-      sort
+**The library accepts links of any scheme, so look at the scheme in the parts before you fetch.**
+`mailto:ann@127.0.0.1:8080` and `localhost:8080/admin` have no host in their parts, yet curl takes
+both to that machine.
 
-Under those, `http://www.example.com/shop/index.html;jsessionid=A1?page=3&utm_id=4&cat=2#top` has the
-key `https://example.com/shop/?cat=2&page=3`.
+### The normal form
+
+The normal form has the scheme and host in lower case, no dot segments, one spelling for each escape
+and IPv6 address, and at least `/` after a host. It leaves out the default port of http, https, ws, wss
+and ftp, which are called the web schemes here.
+
+### Hosts under the web schemes
+
+A host name means the same without its final dots, and is written without them, so
+`https://example.com./` is `https://example.com/`. A host in brackets or under another scheme keeps
+its dots.
+
+An address whose host is missing, empty or only dots is refused with `no_host`, even if it has a user
+or a port. So is a link that would lead to one, such as `///other/x` on an https page. No host is
+guessed, and the link isn't read as relative, so the RFC's own example `http:g` is refused. Other
+schemes need no host.
+
+A host that ends in a number is refused with `unclear_address` unless it's a plain IPv4 address, since
+curl fetches `127.1` and `2130706433` from 127.0.0.1. A host that isn't in brackets ends in a number
+if, tidied and without its final dots, its last label is one or more digits, or `0x` and zero or more
+hex digits. A name can still lead to a private address, as `localhost` and full-width digits do. So a
+checker that has to stay off those must also check the address that it connects to.
+
+### Keys
 
 A key starts as the normal form without its fragment. Under http and https, the rules then change it:
 
@@ -140,6 +168,31 @@ is refused, with the number of its first bad line, if a line has:
 - an unescaped comma or no-break space in a host or a name, or an unescaped `*` in a host;
 - a host written exactly as `site`, `secure`, `session`, `index`, `drop` or `sort`;
 - a CR with no LF after it, even in a comment.
+
+### Memory and threads
+
+Text is a pointer and a size, with no zero byte after it. Parts, segments and parameters keep their
+escapes, and point into the URL, so don't use them once it's freed. Several threads may use one URL,
+or one `links_Rules`, at once.
+
+Running out of memory aborts the process, unless the call is inside `links_TRY`. If that was given a
+heap, everything that was made with the heap is then lost.
+
+What was made inside `links_TRY` with a heap must be freed inside `links_TRY` with that heap, as in
+`links_TRY(&heap, links_drop_Url(&url))`. A plain `links_drop_Url` can abort the process.
+
+A key can take about 40 times its link's size in memory, which is over 400 MB for 10 million slashes.
+So a checker may want to limit a link's size.
+
+### The small caller
+
+It prints a row only if the target has a web scheme, or if both it and the page have the scheme
+`file`. For any other target it says `line N: not a page to fetch` on standard error, and goes on, with
+no effect on its exit status. It ignores one byte order mark at the very start of its input.
+
+If a link is refused, it says why on standard error, goes on, and exits with 1 at the end. If its
+arguments are wrong, the page is refused, or the file of rules is unreadable or refused, it says so,
+prints no links, and exits with 2.
 
 ## What's proved
 
@@ -183,7 +236,7 @@ same as `%2F`. That isn't always how a browser or curl reads a link:
 ### Normal forms and written links
 
 - A normal form means what the address did, or where the link leads. So an escaped slash stays
-  escaped, and a port is left out only if it's the default of one of the five schemes.
+  escaped, and a port is left out only if it's the default of a web scheme.
 - Two addresses get the same normal form just when they mean the same. Two URLs get the same `page`
   just when they mean the same apart from their fragments.
 - Normalizing twice gives the same text as normalizing once, and the second time is never refused.
@@ -198,7 +251,7 @@ same as `%2F`. That isn't always how a browser or curl reads a link:
 ### Rules and keys
 
 src/rule_text.stet says what a text of rules means and which lines are bad. `is_key_of` in
-links.stet, with the end of src/keys.stet, says what the rules do to a URL.
+promises/keys.stet, with the end of src/keys.stet, says what the rules do to a URL.
 
 - A text of rules is refused just when it has a bad line, and with the number of the first.
 - A text with a CR that no LF follows is always refused.
@@ -221,12 +274,14 @@ and looks up hosts and names.
 
 ## What's only tested
 
-- That src/rfc.stet reads the RFC rightly. The tests have every example in section 5.4, check each
-  byte in each component, and compare generated links with another parser and resolver.
-- That the claims about keys read the rules rightly. The tests have examples of each rule, and
-  compare keys under generated rules with a slow model.
-- The message for each problem.
-- That a whole written link is the shortest within its site, against a search of short links.
-- The calls from C, including several threads on one URL or one set of rules, and running out of
-  memory, and the sample caller.
-- That links, pages and rules of several megabytes are handled quickly.
+- Only tests show that src/rfc.stet reads the RFC rightly. They have every example in section 5.4,
+  check each byte in each component, and compare generated links with another parser and resolver.
+- Only tests show that the claims about keys read the rules rightly. They have examples of each rule,
+  and compare keys under generated rules with a slow model.
+- The message for each problem is compared with an example.
+- A search of short links checks that a whole written link is the shortest within its site.
+- The small caller is tested, and so are the calls from C. That includes several threads on one URL or
+  one set of rules, running out of memory, and freeing a URL with its heap.
+- Links, pages and rules of several megabytes have to be handled within a time limit.
+
+`stet prove` checks the proofs, and `stet test --scripts` runs all of the tests.
