@@ -44,6 +44,8 @@ pub fn tidy(input: [u8], component: Component) -> List<u8> fails Problem {
   // An escaped slash stays escaped, and a slash stays a slash.
   claim if succeeds and component is :path { result.count_of('/') == input.count_of('/') } by {
     meaning_keeps_slashes(input)
+
+    // The result means the same as the input, so the two counts meet in that meaning.
     if succeeds { meaning_keeps_slashes(result) }
   }
 
