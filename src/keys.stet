@@ -14,6 +14,9 @@ pub fn path(text: [u8], site: Site) -> List<u8> {
   var segments = text.split('/').map(segment => without_sessions(segment, site))
   edit last = segments[segments.size - 1]
   if site.is_index(last) { last.clear() }
+
+  // The lists are compared before they're joined, which saves the prover a long search.
+  prove segments == kept_segments(text, site)
   segments.join("/")
 }
 
